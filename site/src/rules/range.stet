@@ -1,0 +1,145 @@
+// A creature's range is every square that it can walk to.
+import ./creatures { Species }
+import ./grid { Heading, Square, square_count }
+import ./land { Land }
+
+part range_proofs
+
+// Whether a creature can get from one square to another in no more than this many steps. Every
+// claim about ranges rests on this definition, which is never run.
+pub spec fn can_walk(land: Land, species: Species, from: Square, to: Square, steps: Int) -> Bool {
+  if steps <= 0 { return steps == 0 and from == to }
+  can_walk(land, species, from, to, steps - 1) or any before: Square {
+    can_walk(land, species, from, before, steps - 1) and can_step(land, species, before, to)
+  }
+}
+
+pub spec fn can_step(land: Land, species: Species, from: Square, to: Square) -> Bool {
+  any heading: Heading { land.step(species, from, heading) == to }
+}
+
+pub spec data Steps { count: Int }
+
+pub spec fn can_reach(land: Land, species: Species, from: Square, to: Square) -> Bool {
+  any steps: Steps { can_walk(land, species, from, to, steps.count) }
+}
+
+pub spec fn is_shortest(
+  land: Land,
+  species: Species,
+  from: Square,
+  to: Square,
+  steps: Int,
+) -> Bool {
+  can_walk(land, species, from, to, steps) and not can_walk(land, species, from, to, steps - 1)
+}
+
+// The fewest steps from home to each square, or none for a square that's out of reach.
+pub data Range { steps: [Int?; square_count] = [none; square_count] }
+
+pub fn Range.has(self, square: Square) -> Bool { @steps[square] is not none }
+pub fn Range.size(self) -> Int { @steps.count(steps => steps is not none) }
+
+pub fn Range.squares(self) -> List<Square> {
+  var found = List<Square>()
+  for square in 0..square_count {
+    if @has(square) { found.push(square) }
+  }
+
+  found
+}
+
+pub fn range_of(land: Land, species: Species, home: Square) -> Range {
+  claim every square: Square { result.has(square) == can_reach(land, species, home, square) }
+  claim every square: Square {
+    if result.steps[square] is some(steps) { is_shortest(land, species, home, square, steps) }
+  }
+
+  var range = Range {}, distance = 0
+  range.steps[home] = 0
+  loop {
+    invariant distance >= 0 and is_measured(land, species, home, range, distance)
+
+    wider = range.widened(land, species, distance + 1)
+    proof steps_reverse(land, species)
+    prove is_measured(land, species, home, wider, distance + 1)
+    if wider == range {
+      proof search_is_complete(land, species, home, distance)
+      return range
+    }
+
+    range = wider
+    distance += 1
+  }
+}
+
+// Adds the squares that are one step beyond the range, as being `distance` from home.
+fn Range.widened(self, land: Land, species: Species, distance: Int) -> Range {
+  claim every square: Square {
+    result.steps[square]
+      == if @borders(land, species, square) { some(distance) } else { @steps[square] }
+  }
+
+  var steps = @steps
+  for square in 0..square_count {
+    if @borders(land, species, square) { steps[square] = distance }
+  }
+
+  Range { steps }
+}
+
+fn Range.borders(self, land: Land, species: Species, square: Square) -> Bool {
+  not @has(square)
+    and Heading.all.any(heading => land.step(species, square, heading) is some(next) and @has(next))
+}
+
+// The landscape as one species knows it: the ranges that it's cut into.
+pub fn rooms_of(land: Land, species: Species) -> List<Range> {
+  claim every square: Square {
+    land.ground[square] == :crag or result.any(room => room.has(square))
+  }
+
+  claim every room in result { is_room(land, species, room) }
+
+  var rooms = List<Range>()
+  for square in 0..square_count {
+    invariant every done in 0..square {
+      land.ground[done] == :crag or rooms.any(room => room.has(done))
+    }
+
+    invariant every room in rooms { is_room(land, species, room) }
+
+    if land.ground[square] != :crag and not rooms.any(room => room.has(square)) {
+      room = range_of(land, species, square)
+      proof range_is_room(land, species, square, room)
+      rooms.push(room)
+    }
+  }
+
+  rooms
+}
+
+// From anywhere in a room, a creature can reach the rest of that room, and nowhere else.
+pub spec fn is_room(land: Land, species: Species, room: Range) -> Bool {
+  every from: Square {
+    every to: Square {
+      if room.has(from) { room.has(to) == can_reach(land, species, from, to) }
+    }
+  }
+}
+
+// A shortest way from one square to another, including both.
+pub fn route(land: Land, species: Species, from: Square, to: Square) -> List<Square>? {
+  around_goal = range_of(land, species, to)
+  length = try around_goal.steps[from]
+  var here = from
+  var squares: List<Square> = [from]
+  for left in reverse 0..length {
+    nearby = Heading.all.filter_map(heading => land.step(species, here, heading))
+    here = nearby.first_where(next => around_goal.steps[next] == left)
+      else panic("some neighbor is nearer the goal")
+    squares.push(here)
+  }
+
+  squares
+}

@@ -1,0 +1,159 @@
+part of range
+
+// The range holds just the squares within `distance` of home, each with its true distance.
+spec fn is_measured(
+  land: Land,
+  species: Species,
+  home: Square,
+  range: Range,
+  distance: Int,
+) -> Bool {
+  every square: Square {
+    range.has(square) == can_walk(land, species, home, square, distance)
+      and if range.steps[square] is some(steps) { is_shortest(land, species, home, square, steps) }
+  }
+}
+
+// No door is one-way.
+proof fn steps_reverse(land: Land, species: Species) {
+  claim every a: Square {
+    every b: Square {
+      if can_step(land, species, a, b) { can_step(land, species, b, a) }
+    }
+  }
+
+  prove every a: Square {
+    every b: Square {
+      (land.step(species, a, :north) == b) == (land.step(species, b, :south) == a)
+        and (land.step(species, a, :east) == b) == (land.step(species, b, :west) == a)
+    }
+  }
+}
+
+proof fn walk_reaches(land: Land, species: Species, from: Square, steps: Steps) {
+  claim every to: Square {
+    if can_walk(land, species, from, to, steps.count) { can_reach(land, species, from, to) }
+  }
+}
+
+// Every square within `far` steps of home is also within `near`.
+spec fn gains_nothing(land: Land, species: Species, home: Square, near: Int, far: Int) -> Bool {
+  every square: Square {
+    if can_walk(land, species, home, square, far) { can_walk(land, species, home, square, near) }
+  }
+}
+
+// Once one more step finds nothing new, no number of steps will.
+proof fn stays_put(land: Land, species: Species, home: Square, distance: Int, steps: Int) {
+  require can_walk(land, species, home, home, distance)
+  require gains_nothing(land, species, home, distance, distance + 1)
+  claim gains_nothing(land, species, home, distance, steps)
+
+  if steps > 0 { stays_put(land, species, home, distance, steps - 1) }
+}
+
+proof fn search_is_complete(land: Land, species: Species, home: Square, distance: Int) {
+  require can_walk(land, species, home, home, distance)
+  require gains_nothing(land, species, home, distance, distance + 1)
+  claim every square: Square {
+    can_reach(land, species, home, square) == can_walk(land, species, home, square, distance)
+  }
+
+  prove every steps: Steps { gains_nothing(land, species, home, distance, steps.count) } by {
+    stays_put(land, species, home, distance, steps.count)
+  }
+
+  walk_reaches(land, species, home, Steps { count: distance })
+}
+
+proof fn reaches_home(land: Land, species: Species, home: Square) {
+  claim can_reach(land, species, home, home)
+
+  walk_reaches(land, species, home, Steps { count: 0 })
+}
+
+proof fn reach_extends(land: Land, species: Species, from: Square) {
+  claim every a: Square {
+    every b: Square {
+      if can_reach(land, species, from, a) and can_step(land, species, a, b) {
+        can_reach(land, species, from, b)
+      }
+    }
+  }
+
+  prove every steps: Steps {
+    every a: Square {
+      every b: Square {
+        if can_walk(land, species, from, a, steps.count) and can_step(land, species, a, b) {
+          can_reach(land, species, from, b)
+        }
+      }
+    }
+  } by {
+    walk_reaches(land, species, from, Steps { count: steps.count + 1 })
+  }
+}
+
+// Whoever can reach one end of a walk can reach the other.
+proof fn walk_joins(land: Land, species: Species, from: Square, a: Square, steps: Int) {
+  claim every b: Square {
+    if can_walk(land, species, a, b, steps) {
+      can_reach(land, species, from, a) == can_reach(land, species, from, b)
+    }
+  }
+
+  if steps > 0 { walk_joins(land, species, from, a, steps - 1) }
+  reach_extends(land, species, from)
+  steps_reverse(land, species)
+}
+
+proof fn reach_joins(land: Land, species: Species, from: Square, a: Square) {
+  claim every b: Square {
+    if can_reach(land, species, a, b) {
+      can_reach(land, species, from, a) == can_reach(land, species, from, b)
+    }
+  }
+
+  prove every steps: Steps {
+    every b: Square {
+      if can_walk(land, species, a, b, steps.count) {
+        can_reach(land, species, from, a) == can_reach(land, species, from, b)
+      }
+    }
+  } by {
+    walk_joins(land, species, from, a, steps.count)
+  }
+}
+
+// Two creatures of one species whose ranges overlap at all have the same range.
+pub proof fn overlapping_ranges_match(
+  land: Land,
+  species: Species,
+  a: Square,
+  b: Square,
+  shared: Square,
+) {
+  require can_reach(land, species, a, shared) and can_reach(land, species, b, shared)
+  claim can_reach(land, species, a, b)
+  claim every square: Square {
+    can_reach(land, species, a, square) == can_reach(land, species, b, square)
+  }
+
+  reach_joins(land, species, a, b)
+  reach_joins(land, species, b, a)
+}
+
+proof fn range_is_room(land: Land, species: Species, home: Square, range: Range) {
+  require every square: Square { range.has(square) == can_reach(land, species, home, square) }
+  claim range.has(home) and is_room(land, species, range)
+
+  reaches_home(land, species, home)
+  prove every from: Square {
+    if range.has(from) {
+      every to: Square { range.has(to) == can_reach(land, species, from, to) }
+    }
+  } by {
+    reaches_home(land, species, from)
+    overlapping_ranges_match(land, species, home, from, from)
+  }
+}
