@@ -41,6 +41,8 @@ pub fn Range.has(self, square: Square) -> Bool { @steps[square] is not none }
 pub fn Range.size(self) -> Int { @steps.count(steps => steps is not none) }
 
 pub fn Range.squares(self) -> List<Square> {
+  claim every square: Square { result.has(square) == @has(square) }
+
   var found = List<Square>()
   for square in 0..square_count {
     if @has(square) { found.push(square) }
