@@ -1,0 +1,92 @@
+// Points come from snug pastures, short walks and unbroken wild ranges.
+import ./creatures { Species }
+import ./highland { Highland, Resident }
+import ./pasture { Pasture, pasture_at }
+
+pub const points_per_alpaca = 5
+pub const most_snug_points = 10
+pub const cost_per_spare_tuft = 2
+pub const fox_proof_points = 8
+
+// A walk earns a point for each step that it's shorter than this.
+pub const long_walk = 15
+
+// `walk` is the steps from the nearest herder to the fold, or none if no herder can get there.
+pub data HerdScore { herd: Resident, pasture: Pasture, walk: Int?, is_fox_proof: Bool }
+
+// `squares` is the range of whichever of the species' families has the least room.
+pub data WildScore { key species: Species, squares: Int, is_parted: Bool }
+
+pub data Score { herds: List<HerdScore>, wild: List<WildScore> }
+
+pub table squares_per_point(species: Species) -> Int? {
+  :vicuna                    => 1
+  :viscacha                  => 2
+  :alpaca or :fox or :herder => none
+}
+
+pub fn score_of(highland: Highland) -> Score {
+  herders = highland.residents_of(:herder).map(herder => herder.range(highland.land))
+  foxes = highland.residents_of(:fox).map(fox => fox.range(highland.land))
+  herds = highland.residents_of(:alpaca).map(herd => HerdScore {
+    herd,
+    pasture: pasture_at(highland, herd.home),
+    walk: herders.filter_map(range => range.steps[herd.home]).min(),
+    // There's no credit for keeping foxes out where there are none.
+    is_fox_proof: not foxes.is_empty() and not foxes.any(range => range.has(herd.home)),
+  })
+
+  Score { herds, wild: Species.all.filter_map(species => wild_score(highland, species)) }
+}
+
+fn wild_score(highland: Highland, species: Species) -> WildScore? {
+  if squares_per_point(species) is none { return none }
+
+  families = highland.residents_of(species)
+  ranges = families.map(family => family.range(highland.land))
+  smallest = try ranges.min_by(range => range.size())
+  WildScore {
+    species,
+    squares: smallest.size(),
+    is_parted: families.any(family => not smallest.has(family.home)),
+  }
+}
+
+// What a herd earns, part by part.
+pub data HerdPoints { settled: Int = 0, snug: Int = 0, walk: Int = 0, fox_proof: Int = 0 }
+
+pub fn HerdPoints.total(self) -> Int { @settled + @snug + @walk + @fox_proof }
+
+pub fn HerdScore.points(self) -> HerdPoints {
+  claim if not @pasture.is_settled() { result.total() == 0 }
+
+  // However roomy the pasture or long the walk, neither takes away what settling earned.
+  claim if @pasture.is_settled() { result.total() >= Int(@herd.count) * points_per_alpaca }
+
+  if not @pasture.is_settled() { return HerdPoints {} }
+  spare_tufts = @pasture.tufts - @pasture.mouths
+  HerdPoints {
+    settled: Int(@herd.count) * points_per_alpaca,
+    snug: max(0, most_snug_points - spare_tufts * cost_per_spare_tuft),
+    walk: if @walk is some(steps) { max(0, long_walk - steps) } else { 0 },
+    fox_proof: if @is_fox_proof { fox_proof_points } else { 0 },
+  }
+}
+
+pub fn WildScore.points(self) -> Int {
+  @squares / (squares_per_point(@species) else panic("this species has no wild range"))
+}
+
+pub fn Score.total(self) -> Int {
+  @herds.sum(herd => herd.points().total()) + @wild.sum(wild => wild.points())
+}
+
+pub fn Score.settled_herds(self) -> Int { @herds.count(herd => herd.pasture.is_settled()) }
+
+// The totals that earn the second and third stars.
+pub data Targets { two_stars: Int, three_stars: Int }
+
+pub fn Score.stars(self, targets: Targets) -> Int {
+  if @settled_herds() < @herds.size { return 0 }
+  if @total() >= targets.three_stars { 3 } else if @total() >= targets.two_stars { 2 } else { 1 }
+}
