@@ -1,0 +1,66 @@
+// One game: a hand of dealt pieces, laid on a highland one at a time.
+import ./highland { Highland, Resident, everyone_can_drink }
+import ./pieces { Piece, Placement }
+
+pub const hand_size = 3
+
+// `slot` is a piece's place in the hand.
+pub type Move = lay(slot: Int, placement: Placement) | discard(slot: Int) | finish
+
+pub type Refusal = game_over | no_such_piece | off_the_map | thirsty(List<Resident>)
+
+pub type Game {
+  pub readonly highland: Highland,
+  pub readonly hand: List<Piece>,
+  pub readonly pile: List<Piece>,
+}
+
+pub fn Game.new(take highland: Highland, pieces: [Piece]) -> Game {
+  dealt = min(hand_size, pieces.size)
+  Game { highland, hand: pieces[..dealt], pile: pieces[dealt..] }
+}
+
+pub fn Game.is_over(self) -> Bool { @hand.is_empty() }
+pub fn Game.pieces_left(self) -> Int { @hand.size + @pile.size }
+
+// The highland as it would be with this piece laid.
+pub fn Game.try_laying(self, slot: Int, placement: Placement) -> Highland {
+  // A piece that fits on the map is refused exactly when it would leave someone without water.
+  claim if @hand.get(slot) is some(piece) and piece.sections(placement) is some(sections) {
+    built = @highland.land.with_sections(sections)
+    succeeds == everyone_can_drink(built, @highland.residents)
+      and if succeeds { result.land == built }
+  } else {
+    fails
+  }
+
+  piece = @hand.get(slot) else fail Refusal.no_such_piece
+  sections = piece.sections(placement) else fail Refusal.off_the_map
+  @highland.with_sections(sections) catch thirsty { fail Refusal.thirsty(thirsty.residents) }
+}
+
+pub fn Game.play(edit self, move: Move) {
+  claim if fails { identical(self, old self) }
+  claim if succeeds and move is not :finish { @pieces_left() == old @pieces_left() - 1 }
+
+  // Nobody is moved or removed to make room for a wall.
+  claim @highland.residents == old @highland.residents
+
+  if @is_over() { fail Refusal.game_over }
+  match move {
+    :lay(slot, placement) => {
+      @highland = @try_laying(slot, placement)
+      @replace_piece(slot)
+    }
+    :discard(slot) => {
+      if @hand.get(slot) is none { fail Refusal.no_such_piece }
+      @replace_piece(slot)
+    }
+    :finish => (@hand, @pile) = ([], [])
+  }
+}
+
+// The new piece takes the old one's slot, so that the others stay where they are.
+fn Game.replace_piece(edit self, slot: Int) {
+  if @pile.is_empty() { _ = @hand.remove(slot) } else { @hand[slot] = @pile.remove(0) }
+}
