@@ -11,3 +11,11 @@ test "a square is drawn with as many tufts as it feeds alpacas" {
   )
   expect tufts == [1, 0, 0, 1, 2]
 }
+
+test "everyone on the hillside is drawn" {
+  tab = open_tab("/")
+  expect tab.count(css("#map [data-species=alpaca] .animal")) == 5
+  expect tab.count(css("#map [data-species=vicuna] .animal")) == 2
+  expect tab.count(css("#map [data-species=herder] .animal")) == 1
+  expect tab.texts(css("#map .flag")) == ["5"]
+}

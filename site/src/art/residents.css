@@ -1,0 +1,13 @@
+.stance { --size: 1; scale: var(--size) }
+.stance.facing-left { scale: calc(-1 * var(--size)) var(--size) }
+.herd .stance { --size: 0.72 }
+.herd.settled .stance { --size: 0.86 }
+
+.pole { stroke: #43291b; stroke-width: 2; stroke-linecap: round }
+.cloth { fill: var(--herd); stroke: #fff; stroke-width: 1.2; stroke-linejoin: round }
+.flag text { fill: #fff; font-size: 16px; font-weight: 700; text-anchor: middle }
+
+@media (prefers-reduced-motion: no-preference) {
+  .animal { transition: translate calc(0.9s + var(--beat) * 0.08s) ease-in-out }
+  .stance { transition: scale 0.9s }
+}

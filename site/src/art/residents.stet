@@ -1,0 +1,91 @@
+// Everyone who lives on the hillside, standing where they belong.
+import ../rules/creatures { Species }
+import ../rules/grid { Square }
+import ../rules/highland { Highland, Resident }
+import ../rules/land { Land }
+import ../rules/score { HerdScore }
+import ./figures { Figure, Hut }
+import ./geometry { Point, middle_of, wobble }
+import ./tassels { tassel_of }
+
+const fleeces: List<Literal> = ["#fffaf0", "#f0dcb8", "#a9744c", "#fffaf0", "#cfc8c2"]
+
+pub view Residents(highland: Highland, herds: List<HerdScore>) {
+  for resident in highland.residents {
+    if resident.species != :alpaca { <Neighbor resident={resident}/> }
+  }
+  for index, herd in herds key herd.herd.home {
+    <Herd index={index} herd={herd} spots={spots_of(index, herds, highland.land)}/>
+  }
+}
+
+view Neighbor(resident: Resident) {
+  middle = middle_of(resident.home)
+
+  <g class="resident" data-species={resident.species}>
+    if resident.species == :herder {
+      <g transform="translate({middle.plus(-9, 10).text()})"><Hut/></g>
+      <Animal species={:herder} feet={middle.plus(13, 24)} seed={0}/>
+    } else if resident.count == 1 {
+      <Animal species={resident.species} feet={middle.plus(0, 16)} seed={resident.home}/>
+    } else {
+      for i in 0..Int(resident.count) {
+        <Animal
+          species={resident.species}
+          feet={middle.plus(i * 22 - 11, 10 + i * 7)}
+          seed={resident.home + i}
+        />
+      }
+    }
+  </g>
+}
+
+view Herd(index: Int, herd: HerdScore, spots: List<Point>) {
+  <g
+    class="resident herd"
+    class.settled={herd.pasture.is_settled()}
+    data-species="alpaca"
+    style.--herd={tassel_of(index).color}
+  >
+    for i, spot in spots key i {
+      <g style.--fleece={fleeces[(i + index) % fleeces.size]}>
+        <Animal species={:alpaca} feet={spot} seed={herd.herd.home + i}/>
+      </g>
+    }
+    <g class="flag" transform="translate({middle_of(herd.herd.home).plus(-27, -8).text()})">
+      <path class="pole" d="M0 6V-33"/>
+      <path class="cloth" d="M0-33h26l-4 10l4 10h-26z"/>
+      <text x="11" y="-17.5">"{herd.herd.count}"</text>
+    </g>
+  </g>
+}
+
+view Animal(species: Species, feet: Point, seed: Int) {
+  <g class="animal" style.translate="{feet.x}px {feet.y}px" style.--beat="{seed % 11}">
+    <g class="stance" class.facing-left={seed % 3 == 1}><Figure species={species}/></g>
+  </g>
+}
+
+// A restless herd huddles in its fold. Once it settles, each alpaca walks to a tuft of its own.
+fn spots_of(index: Int, herds: [HerdScore], land: Land) -> List<Point> {
+  (herd, pasture) = (herds[index].herd, herds[index].pasture)
+  if not pasture.is_settled() {
+    return List.filled_by(
+      herd.count,
+      i => middle_of(herd.home).plus(i % 3 * 16 - 12 - i / 3 % 2 * 7, i / 3 * 9),
+    )
+  }
+
+  sharing = herds[..index].filter(other => pasture.range.has(other.herd.home))
+  taken = sharing.sum(other => Int(other.herd.count))
+  spots = pasture.range.squares().flat_map(square => grazing_spots(square, land))
+  spots[taken..taken + herd.count]
+}
+
+fn grazing_spots(square: Square, land: Land) -> List<Point> {
+  tufts = Int(land.ground[square].tufts)
+  List.filled_by(
+    tufts,
+    i => middle_of(square).plus(i * 28 - (tufts - 1) * 14, 9 + wobble(square + i, 4)),
+  )
+}
