@@ -1,8 +1,16 @@
+import widgets/tooltips { Tooltips }
 import ./board { Board }
+import ./hand { Hand }
 
 view Page() {
-  <main>
-    <h1>"Walls With Small Doors"</h1>
-    <Board/>
-  </main>
+  <div class="page light">
+    <header class="masthead">
+      <h1>"Walls With Small Doors"</h1>
+    </header>
+    <main>
+      <div class="land"><Board/></div>
+      <div class="sidebar"><Hand/></div>
+    </main>
+    <Tooltips/>
+  </div>
 }

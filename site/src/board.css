@@ -1,2 +1,14 @@
 .board { position: relative; overflow: hidden; border-radius: 14px; box-shadow: 0 2px 10px #3b241240 }
-#map { position: absolute; inset: 0; width: 100% }
+
+#map { position: absolute; inset: 0; width: 100%; cursor: crosshair; user-select: none; border-radius: inherit; outline-offset: -3px }
+
+/* What's under the pointer changes as a piece moves, and a click would be lost along with it. */
+#map :global(*) { pointer-events: none }
+
+.held { filter: drop-shadow(0 0 2px #fff) drop-shadow(0 0 2px #fff) drop-shadow(0 7px 3px #3b241266); translate: 0 -3px }
+
+@media (prefers-reduced-motion: no-preference) {
+  .built :global(.stonework) { animation: set-down 0.25s ease-out }
+}
+
+@keyframes set-down { from { scale: 1.08 1.5 } }

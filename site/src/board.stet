@@ -1,7 +1,9 @@
-// The map.
-import ./art/geometry { picture_height, picture_width }
+// The map, and laying a piece on it with the pointer.
+import ./art/geometry { margin, picture_height, picture_width, sky_height, square_size }
 import ./art/residents { Residents }
+import ./art/stonework { Sections }
 import ./art/terrain { Terrain }
+import ./held { Aim }
 import ./play
 
 pub view Board() {
@@ -10,10 +12,32 @@ pub view Board() {
     <svg
       id="map"
       viewBox="0 0 {picture_width} {picture_height}"
-      role="img"
+      role="application"
       aria-label="The hillside"
+      tabindex="0"
+      on.pointermove={held.aim_at(aim_of(event))}
+      on.pointerleave={held.withdraw()}
+      on.click={
+        // The second half of a double click would lay the next piece on top of this one.
+        if event.click_count > 1 { return }
+        held.aim_at(aim_of(event))
+        held.lay()
+      }
+      on.contextmenu.prevent={held.turn()}
     >
+      <g class="built"><Sections sections={play.game.highland.land.sections()}/></g>
       <Residents highland={play.game.highland} herds={play.score.herds}/>
+      if held.sections is some(sections) {
+        <g class="held"><Sections sections={sections}/></g>
+      }
     </svg>
   </div>
+}
+
+fn aim_of(event: PointerEvent) -> Aim {
+  scale = F64(picture_width) / event.width
+  Aim {
+    x: (event.x * scale - F64(margin)) / F64(square_size),
+    y: (event.y * scale - F64(sky_height)) / F64(square_size),
+  }
 }

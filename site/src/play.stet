@@ -1,8 +1,9 @@
 // The game in progress.
+import ./rules/game { Move }
 import ./rules/hillsides { Hillside }
 import ./rules/score { score_of }
 
-pub var hillside = Hillside.first_fold
-
-pub live game = @hillside.deal()
+pub var game = Hillside.first_fold.deal()
 pub live score = score_of(@game.highland)
+
+pub fn make_move(move: Move) { @game.play(move) }

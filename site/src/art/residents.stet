@@ -33,7 +33,7 @@ view Neighbor(resident: Resident) {
         <Animal
           species={resident.species}
           feet={middle.plus(i * 22 - 11, 10 + i * 7)}
-          seed={resident.home + i}
+          seed={resident.home + i * 3}
         />
       }
     }

@@ -1,0 +1,52 @@
+import test_tabs { css, open_tab }
+import ./steps { aim, hold, is_built_at, lay }
+
+with test_tabs
+
+test "a click lays the held piece there, and the next is dealt into its place" {
+  tab = open_tab("/")
+  expect tab.texts(css(".slot")) == ["Stone wall", "Wall and stile", "Stone wall"]
+  hold(tab, 2)
+  lay(tab, 6.5, 2.5)
+  expect is_built_at(tab, "wall", 6.5, 2.0) and is_built_at(tab, "stile", 7.0, 2.5)
+  expect tab.texts(css(".slot")) == ["Stone wall", "Ditch", "Stone wall"]
+  expect tab.is_visible("5 left") and tab.count(css(".pile li")) == 2
+}
+
+test "a piece is laid as it was turned and flipped" {
+  tab = open_tab("/")
+  hold(tab, 2)
+  tab.right_click(css("#map"))
+  tab.click("Flip")
+  lay(tab, 6.5, 2.5)
+  expect is_built_at(tab, "wall", 6.0, 2.5) and is_built_at(tab, "stile", 6.5, 3.0)
+}
+
+test "a piece that's aimed past the rim stays on the map" {
+  tab = open_tab("/")
+  hold(tab, 2)
+  lay(tab, 11.2, -0.8)
+  expect is_built_at(tab, "stile", 11.0, 0.5)
+}
+
+test "a double click lays one piece" {
+  tab = open_tab("/")
+  aim(tab, 6.0, 2.5)
+  tab.double_click(css("#map"))
+  expect tab.is_visible("5 left")
+}
+
+test "the piece leaves the map with the pointer" {
+  tab = open_tab("/")
+  aim(tab, 6.0, 2.5)
+  expect tab.count(css(".held .section")) == 3
+  tab.hover("Turn")
+  expect tab.count(css("#map .section")) == 0
+}
+
+test "a discarded piece builds nothing" {
+  tab = open_tab("/")
+  tab.click("Discard")
+  expect tab.texts(css(".slot")) == ["Ditch", "Wall and stile", "Stone wall"]
+  expect tab.count(css("#map .section")) == 0
+}

@@ -1,0 +1,43 @@
+// The pieces in the player's hand, and those still to come.
+import icons { Icon }
+import ./art/stonework { PiecePicture }
+import ./held
+import ./play
+import ./words { piece_name }
+
+pub view Hand() {
+  <section class="panel hand" aria-label="Your pieces">
+    <header>
+      <h2>"Your pieces"</h2>
+      <span class="muted">"{play.game.pieces_left()} left"</span>
+    </header>
+    <div class="slots">
+      for slot, piece in play.game.hand key slot {
+        is_held = slot == held.slot
+        <button class="plain slot" aria-pressed={is_held} on.click={held.choose(slot)}>
+          <PiecePicture piece={if is_held { piece.posed(held.pose) } else { piece }}/>
+          <span>{piece_name(piece)}</span>
+        </button>
+      }
+    </div>
+    <div class="tools">
+      <button on.click={held.turn()}><Icon name={icons.rotate_cw}/>"Turn"</button>
+      <button on.click={held.flip()}><Icon name={icons.arrow_left_right}/>"Flip"</button>
+      <button on.click={held.discard()}><Icon name={icons.x}/>"Discard"</button>
+    </div>
+    if not play.game.pile.is_empty() { <Pile/> }
+  </section>
+}
+
+view Pile() {
+  <div class="pile">
+    <span class="muted">"Next"</span>
+    <ol aria-label="Pieces to come" tabindex="0">
+      for i, piece in play.game.pile key i {
+        <li aria-label={piece_name(piece)} data-tip={piece_name(piece)}>
+          <PiecePicture piece={piece}/>
+        </li>
+      }
+    </ol>
+  </div>
+}

@@ -1,0 +1,62 @@
+// The piece that the player is holding, and where it's aimed.
+import ./play
+import ./rules/grid { Corner, columns }
+import ./rules/pieces { Piece, Placement, Pose }
+
+// A place on the map, measured in squares from its top left corner.
+pub data Aim { x: F64, y: F64 }
+
+var chosen_slot = 0
+pub var pose = Pose {}
+var aim: Aim? = none
+
+// The hand shrinks toward the end of a game, and may lose the slot that was chosen.
+pub live slot = min(@chosen_slot, play.game.hand.size - 1)
+live piece: Piece? = play.game.hand.get(@slot)
+
+live placement = if @piece is some(piece) and @aim is some(aim) {
+  some(centered_on(aim, piece, @pose))
+} else {
+  none
+}
+
+// The edges that the piece would cover, if it's over the map.
+pub live sections = if @placement is some(placement) { @piece?.sections(placement) } else { none }
+
+fn centered_on(target: Aim, loose: Piece, turned: Pose) -> Placement {
+  posed = loose.posed(turned)
+  top_left = Corner {
+    x: nearest_start(target.x, posed.width()),
+    y: nearest_start(target.y, posed.height()),
+  }
+
+  loose.kept_on_map(Placement { top_left, pose: turned })
+}
+
+fn nearest_start(middle: F64, length: Int) -> Int {
+  (middle - F64(length) / 2.0).round().to_int_clamped(0, columns)
+}
+
+pub fn choose(new_slot: Int) {
+  if new_slot != @slot { @pose = Pose {} }
+  @chosen_slot = new_slot
+}
+
+pub fn turn() { @pose = @pose.turned() }
+pub fn flip() { @pose = @pose.flipped() }
+pub fn aim_at(target: Aim) { @aim = target }
+pub fn withdraw() { @aim = none }
+
+pub fn let_go() { (@pose, @aim) = (Pose {}, none) }
+
+// A piece that's refused stays in the player's hand, just as it was.
+pub fn lay() {
+  where_to = @placement else return
+  play.make_move(:lay(@slot, where_to)) catch _ { return }
+  let_go()
+}
+
+pub fn discard() {
+  play.make_move(:discard(@slot)) catch _ { return }
+  let_go()
+}
