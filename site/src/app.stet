@@ -1,6 +1,7 @@
 import widgets/tooltips { Tooltips }
 import ./board { Board }
 import ./hand { Hand }
+import ./scoreboard { Scoreboard }
 
 view Page() {
   <div class="page light">
@@ -9,7 +10,7 @@ view Page() {
     </header>
     <main>
       <div class="land"><Board/></div>
-      <div class="sidebar"><Hand/></div>
+      <div class="sidebar"><Hand/><Scoreboard/></div>
     </main>
     <Tooltips/>
   </div>

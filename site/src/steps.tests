@@ -33,3 +33,17 @@ pub fn is_built_at(tab: BrowserTab, barrier: Str, x: F64, y: F64) -> Bool {
   (box.x + box.width / 2.0 - map.x - across).abs() < 8.0
     and (box.y + box.height / 2.0 - map.y - down).abs() < 8.0
 }
+
+// On First Fold, this builds all but the top left corner of a pen two squares wide and three high,
+// and picks up the piece that closes it at (4.5, 2.5). The pen has six tufts for five alpacas.
+pub fn build_most_of_a_pen(tab: BrowserTab) {
+  hold(tab, 3, turns: 1)
+  lay(tab, 6.0, 3.5)
+  hold(tab, 1, turns: 2)
+  lay(tab, 5.0, 4.5)
+  hold(tab, 1)
+  lay(tab, 5.0, 2.0)
+  hold(tab, 2)
+  lay(tab, 3.5, 3.5)
+  hold(tab, 1, turns: 3)
+}

@@ -1,0 +1,44 @@
+import test_tabs { css, open_tab }
+import ./steps { build_most_of_a_pen, hold, lay }
+
+with test_tabs
+
+test "before any wall, only the vicuñas' range scores" {
+  tab = open_tab("/")
+
+  // Eight of the 77 squares are crags.
+  expect tab.texts(css(".total")) == ["69 points"]
+  expect tab.texts(css(".reason"))
+    == ["Needs an enclosure with water and 5 tufts", "An unbroken range of 69 squares"]
+  expect tab.texts(css(".goal")) == ["Settle every herd for the first star."]
+}
+
+test "a closed pen settles the herd, and each part of the score is shown" {
+  tab = open_tab("/")
+  build_most_of_a_pen(tab)
+  expect tab.count(css("#map .herd.settled")) == 0
+  lay(tab, 4.5, 2.5)
+  expect tab.count(css("#map .herd.settled")) == 1
+
+  // The stile is on the far side, so the herder goes one down, five across, two up and one back.
+  expect tab.texts(css(".herd-red .reason"))
+    == ["5 settled +25", "1 tuft spare +8", "9-step walk +6"]
+  expect tab.texts(css(".points")) == ["39", "63"]
+  expect tab.texts(css(".total")) == ["102 points"]
+  expect tab.texts(css(".goal")) == ["Reach 105 points for a second star."]
+
+  // A ditch cut into the wall gives the vicuñas their six squares back.
+  hold(tab, 1)
+  lay(tab, 5.5, 2.5)
+  expect tab.texts(css(".points")) == ["39", "69"]
+  expect tab.count(css(".scoreboard .star.earned")) == 2
+}
+
+test "cutting off the spare tuft makes the pasture snug" {
+  tab = open_tab("/")
+  build_most_of_a_pen(tab)
+  lay(tab, 4.5, 2.5)
+  hold(tab, 1, turns: 2)
+  lay(tab, 5.5, 2.5)
+  expect tab.texts(css(".herd-red .reason"))[1] == "Snug +10"
+}
