@@ -1,4 +1,5 @@
 import widgets/tooltips { Tooltips }
+import ./advice { Advice }
 import ./board { Board }
 import ./hand { Hand }
 import ./scoreboard { Scoreboard }
@@ -9,7 +10,7 @@ view Page() {
       <h1>"Walls With Small Doors"</h1>
     </header>
     <main>
-      <div class="land"><Board/></div>
+      <div class="land"><Board/><Advice/></div>
       <div class="sidebar"><Hand/><Scoreboard/></div>
     </main>
     <Tooltips/>

@@ -7,6 +7,9 @@
 
 .held { filter: drop-shadow(0 0 2px #fff) drop-shadow(0 0 2px #fff) drop-shadow(0 7px 3px #3b241266); translate: 0 -3px }
 
+.held.refused { filter: grayscale(1) drop-shadow(0 0 2px #e11) drop-shadow(0 0 3px #e11) }
+#map:has(.refused) { cursor: not-allowed }
+
 @media (prefers-reduced-motion: no-preference) {
   .built :global(.stonework) { animation: set-down 0.25s ease-out }
 }

@@ -1,6 +1,6 @@
 // The map, and laying a piece on it with the pointer.
 import ./art/geometry { margin, picture_height, picture_width, sky_height, square_size }
-import ./art/residents { Residents }
+import ./art/residents { Residents, ThirstBubble }
 import ./art/stonework { Sections }
 import ./art/terrain { Terrain }
 import ./held { Aim }
@@ -28,8 +28,11 @@ pub view Board() {
       <g class="built"><Sections sections={play.game.highland.land.sections()}/></g>
       <Residents highland={play.game.highland} herds={play.score.herds}/>
       if held.sections is some(sections) {
-        <g class="held"><Sections sections={sections}/></g>
+        <g class="held" class.refused={not held.thirsty.is_empty()}>
+          <Sections sections={sections}/>
+        </g>
       }
+      for resident in held.thirsty { <ThirstBubble resident={resident}/> }
     </svg>
   </div>
 }

@@ -1,6 +1,7 @@
 // The piece that the player is holding, and where it's aimed.
 import ./play
 import ./rules/grid { Corner, columns }
+import ./rules/highland { Highland, Resident }
 import ./rules/pieces { Piece, Placement, Pose }
 
 // A place on the map, measured in squares from its top left corner.
@@ -22,6 +23,22 @@ live placement = if @piece is some(piece) and @aim is some(aim) {
 
 // The edges that the piece would cover, if it's over the map.
 pub live sections = if @placement is some(placement) { @piece?.sections(placement) } else { none }
+
+// What would come of laying the piece where it is: the new highland, or else who'd have no water.
+data Trial { outcome: Highland? = none, thirsty: List<Resident> = [] }
+
+live trial = if @placement is some(placement) { try_out(placement) } else { Trial {} }
+pub live outcome = @trial.outcome
+pub live thirsty = @trial.thirsty
+
+fn try_out(where_to: Placement) -> Trial {
+  Trial {
+    outcome: play.game.try_laying(@slot, where_to) catch refusal {
+      :thirsty(residents) = refusal else panic("a held piece is in the hand and on the map")
+      return Trial { thirsty: residents }
+    },
+  }
+}
 
 fn centered_on(target: Aim, loose: Piece, turned: Pose) -> Placement {
   posed = loose.posed(turned)

@@ -1,5 +1,5 @@
 // How the page puts things into words.
-import ./rules/creatures { Barrier }
+import ./rules/creatures { Barrier, Species }
 import ./rules/pieces { Piece }
 
 // Joins names as in "a, b and c".
@@ -9,6 +9,11 @@ pub fn listed(names: [Text]) -> Text {
 }
 
 pub fn capitalized(text: Str) -> Text { text.first_bytes(1).upper_ascii() + text[1..] }
+
+// Foxes and herders go about alone.
+pub fn the_species(species: Species) -> Text {
+  if species is :fox | :herder { "the {species.name}" } else { "the {species.plural}" }
+}
 
 pub fn piece_name(piece: Piece) -> Text {
   barriers = Barrier.all.filter(barrier => piece.spans.any(span => span.barrier == barrier))

@@ -7,6 +7,10 @@
 .cloth { fill: var(--herd); stroke: #fff; stroke-width: 1.2; stroke-linejoin: round }
 .flag text { fill: #fff; font-size: 16px; font-weight: 700; text-anchor: middle }
 
+.thirst { stroke: var(--bad); stroke-width: 2.5; stroke-linecap: round; stroke-linejoin: round }
+.bubble { fill: #fff }
+.drop { fill: #46a5c4; stroke: none }
+
 @media (prefers-reduced-motion: no-preference) {
   .animal { transition: translate calc(0.9s + var(--beat) * 0.08s) ease-in-out }
   .stance { transition: scale 0.9s }

@@ -19,6 +19,14 @@ pub view Residents(highland: Highland, herds: List<HerdScore>) {
   }
 }
 
+pub view ThirstBubble(resident: Resident) {
+  <g class="thirst" transform="translate({middle_of(resident.home).plus(14, -46).text()})">
+    <path class="bubble" d="M-10 14A17 17 0 1 1 0 17L-12 24Z"/>
+    <path class="drop" d="M0-11Q8-1 7 4A7 7 0 0 1-7 4Q-8-1 0-11Z"/>
+    <path class="strike" d="M-10 10L10-10"/>
+  </g>
+}
+
 view Neighbor(resident: Resident) {
   middle = middle_of(resident.home)
 

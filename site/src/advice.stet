@@ -1,0 +1,67 @@
+// The line under the map. It says what the held piece would do, or else what the hillside asks for.
+import ./art/tassels { tassel_of }
+import ./held
+import ./play
+import ./rules/creatures { Species }
+import ./rules/highland { Resident }
+import ./rules/hillsides { story }
+import ./rules/pasture { Pasture }
+import ./rules/score { Score, score_of }
+import ./words { listed, the_species }
+
+type Tone = calm | good | bad
+data Remark { tone: Tone, text: Text }
+
+live remark = if not held.thirsty.is_empty() {
+  Remark { tone: :bad, text: thirst_warning(held.thirsty) }
+} else if held.outcome is some(highland)
+    and forecast(play.score, score_of(highland)) is some(change) {
+  change
+} else {
+  Remark { tone: :calm, text: story(play.hillside) }
+}
+
+pub view Advice() {
+  <p class="advice tone-{@remark.tone.name}" role="status">{@remark.text}</p>
+}
+
+fn thirst_warning(thirsty: [Resident]) -> Text {
+  cut_off = Species.all.filter(species => thirsty.any(resident => resident.species == species))
+  "Not here: that would leave {listed(cut_off.map(the_species))} with no route to water."
+}
+
+// Returns none if the piece would make no difference yet.
+fn forecast(before: Score, after: Score) -> Remark? {
+  var sentences = List<Text>()
+  for i, herd in after.herds {
+    if plight(herd.pasture) != plight(before.herds[i].pasture) {
+      sentences.push("{tassel_of(i).label} would {plight(herd.pasture)}.")
+    }
+  }
+
+  for i, wild in after.wild {
+    if wild.is_parted and not before.wild[i].is_parted {
+      sentences.push("The {wild.species.plural} would be parted.")
+    }
+  }
+
+  gain = after.total() - before.total()
+  if gain != 0 {
+    sentences.push(
+      "You'd {if gain > 0 { "gain" } else { "lose" }} {gain.abs().with_noun("point", "points")}."
+    )
+  }
+
+  if sentences.is_empty() { return none }
+  Remark { tone: if gain > 0 { :good } else { :bad }, text: sentences.join(" ") }
+}
+
+fn plight(pasture: Pasture) -> Text {
+  if pasture.is_settled() {
+    "settle"
+  } else if pasture.is_enclosed {
+    "have too little grass"
+  } else {
+    "get loose"
+  }
+}

@@ -1,0 +1,42 @@
+import test_tabs { css, open_tab }
+import ./steps { aim, build_most_of_a_pen, hold, lay }
+
+with test_tabs
+
+test "a piece that would cut the herder off from water is refused, but a stile there isn't" {
+  tab = open_tab("/")
+  lay(tab, 8.0, 4.5)
+  hold(tab, 1, turns: 2)
+  lay(tab, 8.5, 4.5)
+  expect tab.texts(css(".advice"))
+    == ["Not here: that would leave the herder with no route to water."]
+  expect tab.count(css(".thirst")) == 1 and tab.count(css(".held.refused")) == 1
+  expect tab.is_visible("5 left") and tab.count(css(".built .section")) == 3
+
+  hold(tab, 2, turns: 2)
+  lay(tab, 8.5, 4.5)
+  expect tab.is_visible("4 left") and tab.count(css(".thirst")) == 0
+}
+
+test "the forecast is what laying the piece then does" {
+  tab = open_tab("/")
+  build_most_of_a_pen(tab)
+  aim(tab, 4.5, 2.5)
+  expect tab.texts(css(".advice")) == ["Red herd would settle. You'd gain 33 points."]
+  expect tab.texts(css(".total")) == ["69 points"]
+  lay(tab, 4.5, 2.5)
+  expect tab.texts(css(".total")) == ["102 points"]
+}
+
+test "the forecast warns of a pen with too little grass" {
+  tab = open_tab("/")
+  hold(tab, 1, turns: 1)
+  lay(tab, 4.5, 4.0)
+  hold(tab, 3, turns: 1)
+  lay(tab, 4.0, 4.5)
+  hold(tab, 2)
+  aim(tab, 4.5, 3.5)
+  expect tab.texts(css(".advice")) == ["Red herd would have too little grass. You'd lose 2 points."]
+  lay(tab, 4.5, 3.5)
+  expect tab.texts(css(".herd-red .reason")) == ["Too little grass: 2 tufts for 5 alpacas"]
+}
