@@ -13,6 +13,8 @@ h1 { margin-inline-end: auto; color: #5a2a1f; font-size: 1.6rem }
 main { display: grid; grid-template-columns: minmax(0, 1fr) 22rem; align-items: start; gap: 1rem }
 .land, .sidebar { display: grid; grid-template-columns: minmax(0, 1fr); gap: 0.5rem }
 
+.lens-panel { margin: 0; padding: 0 }
+
 @media (max-width: 56rem) {
   .page { padding-inline: 0.4rem }
   h1 { font-size: 1.3rem }

@@ -1,5 +1,9 @@
 .board { position: relative; overflow: hidden; border-radius: 14px; box-shadow: 0 2px 10px #3b241240 }
 
+/* The land's own colors fade under a lens, so that the tint reads clearly. */
+.board :global(.terrain) { transition: filter 0.35s }
+.through-lens :global(.terrain) { filter: saturate(0.6) brightness(1.06) }
+
 #map { position: absolute; inset: 0; width: 100%; cursor: crosshair; user-select: none; border-radius: inherit; outline-offset: -3px }
 
 /* What's under the pointer changes as a piece moves, and a click would be lost along with it. */

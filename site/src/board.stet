@@ -1,13 +1,15 @@
 // The map, and laying a piece on it with the pointer.
 import ./art/geometry { margin, picture_height, picture_width, sky_height, square_size }
 import ./art/residents { Residents, ThirstBubble }
+import ./art/rooms { Doors, Rooms, Tracks }
 import ./art/stonework { Sections }
 import ./art/terrain { Terrain }
 import ./held { Aim }
+import ./lenses
 import ./play
 
 pub view Board() {
-  <div class="board">
+  <div class="board" class.through-lens={lenses.lens != :landscape}>
     <Terrain ground={play.game.highland.land.ground}/>
     <svg
       id="map"
@@ -25,16 +27,23 @@ pub view Board() {
       }
       on.contextmenu.prevent={held.turn()}
     >
-      <g class="built"><Sections sections={play.game.highland.land.sections()}/></g>
-      <Residents highland={play.game.highland} herds={play.score.herds}/>
-      if held.sections is some(sections) {
-        <g class="held" class.refused={not held.thirsty.is_empty()}>
-          <Sections sections={sections}/>
-        </g>
-      }
-      for resident in held.thirsty { <ThirstBubble resident={resident}/> }
+      <Scene/>
     </svg>
   </div>
+}
+
+view Scene() {
+  if lenses.lens is :eyes_of(species) {
+    <Rooms key={species} highland={lenses.highland} species={species}/>
+    <Tracks highland={lenses.highland} species={species}/>
+  }
+  <g class="built"><Sections sections={play.game.highland.land.sections()}/></g>
+  <Residents highland={play.game.highland} herds={play.score.herds}/>
+  if held.sections is some(sections) {
+    <g class="held" class.refused={not held.thirsty.is_empty()}><Sections sections={sections}/></g>
+  }
+  if lenses.lens is :eyes_of(species) { <Doors land={lenses.highland.land} species={species}/> }
+  for resident in held.thirsty { <ThirstBubble resident={resident}/> }
 }
 
 fn aim_of(event: PointerEvent) -> Aim {

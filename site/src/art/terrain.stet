@@ -7,7 +7,7 @@ import ./geometry {
 }
 
 pub view Terrain(ground: [Ground; square_count]) {
-  live pools = patches(ground, [:water], 13)
+  live pools = pools_in(ground)
 
   <svg class="terrain" viewBox="0 0 {picture_width} {picture_height}" aria-hidden="true">
     <filter id="ragged">
@@ -32,6 +32,8 @@ pub view Terrain(ground: [Ground; square_count]) {
     }
   </svg>
 }
+
+pub fn pools_in(ground: [Ground]) -> Text { patches(ground, [:water], 13) }
 
 // A box in the middle of each square of these kinds, stretched to meet its like neighbors. A thick
 // stroke then rounds them into one patch.

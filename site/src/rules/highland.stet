@@ -61,3 +61,9 @@ pub fn Highland.route_to_water(self, resident: Resident) -> List<Square> {
     else panic("every resident has water")
   route(@land, resident.species, resident.home, nearest) else panic("the pool is in range")
 }
+
+// The way that the nearest herder takes to this square, or none if no herder can get there.
+pub fn Highland.walk_to(self, square: Square) -> List<Square>? {
+  walks = @residents_of(:herder).filter_map(herder => route(@land, :herder, herder.home, square))
+  walks.min_by(walk => walk.size)
+}

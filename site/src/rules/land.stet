@@ -49,6 +49,10 @@ pub fn Land.step(self, species: Species, from: Square, heading: Heading) -> Squa
   if @is_open(species, from, heading) { to } else { none }
 }
 
+pub fn Land.squares_of(self, ground: Ground) -> List<Square> {
+  List.filled_by(square_count, i => Square(i)).filter(square => @ground[square] == ground)
+}
+
 pub fn Land.sections(self) -> List<Section> {
   var built = List<Section>()
   for edge in 0..edge_count {

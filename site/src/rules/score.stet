@@ -26,12 +26,11 @@ pub table squares_per_point(species: Species) -> Int? {
 }
 
 pub fn score_of(highland: Highland) -> Score {
-  herders = highland.residents_of(:herder).map(herder => herder.range(highland.land))
   foxes = highland.residents_of(:fox).map(fox => fox.range(highland.land))
   herds = highland.residents_of(:alpaca).map(herd => HerdScore {
     herd,
     pasture: pasture_at(highland, herd.home),
-    walk: herders.filter_map(range => range.steps[herd.home]).min(),
+    walk: highland.walk_to(herd.home).map(squares => squares.size - 1),
     // There's no credit for keeping foxes out where there are none.
     is_fox_proof: not foxes.is_empty() and not foxes.any(range => range.has(herd.home)),
   })

@@ -1,0 +1,58 @@
+import test_tabs { BrowserTab, css, open_tab }
+import ./art/geometry { area_of }
+import ./rules/grid { square_at }
+import ./steps { aim, build_most_of_a_pen, lay }
+
+with test_tabs
+
+fn path_of(tab: BrowserTab, selector: Str) -> Text {
+  tab.attribute(css(selector), "d") else panic("it's a path")
+}
+
+// An area's path has one closed outline for each square.
+fn squares_in(tab: BrowserTab, selector: Str) -> Int {
+  path_of(tab, selector).bytes.count(byte => byte == 'Z')
+}
+
+test "one pen is a room to the alpacas, a hole to the vicuñas and no bar to the herder" {
+  tab = open_tab("/")
+  build_most_of_a_pen(tab)
+  lay(tab, 4.5, 2.5)
+  pen = area_of([(4, 2), (5, 2), (4, 3), (5, 3), (4, 4), (5, 4)].map(((x, y)) => square_at(x, y)))
+  expect tab.count(css(".room")) == 0
+
+  tab.click("Alpaca")
+  expect path_of(tab, ".room") == pen and squares_in(tab, ".shut") == 63
+
+  tab.click("Vicuña")
+  expect squares_in(tab, ".room") == 63 and path_of(tab, ".shut") == pen
+  expect tab.count(css(".door")) == 0
+
+  tab.click("Herder")
+  expect squares_in(tab, ".room") == 69 and tab.count(css(".shut")) == 0
+  expect tab.attribute(css(".door"), "data-barrier") == "stile"
+}
+
+test "the herder's track runs from the hut to the fold, by way of the stile" {
+  tab = open_tab("/")
+  build_most_of_a_pen(tab)
+  lay(tab, 4.5, 2.5)
+  tab.click("Herder")
+  track = path_of(tab, ".track")
+  expect track.starts_with("M636 428") and track.ends_with("L276 356L348 356")
+  expect track.bytes.count(byte => byte == 'L') == 9
+}
+
+test "the floor plans show what the held piece would do, until it's taken away" {
+  tab = open_tab("/")
+  build_most_of_a_pen(tab)
+  aim(tab, 4.5, 2.5)
+  expect squares_in(tab, ".plan-vicuna .floor") == 63
+    and squares_in(tab, ".plan-herder .floor") == 69
+  tab.hover("Turn")
+  expect squares_in(tab, ".plan-vicuna .floor") == 69
+}
+
+test "only those who live on the hillside have a lens" {
+  expect open_tab("/").texts(css("[role=tab]")) == ["Landscape", "Alpaca", "Vicuña", "Herder"]
+}
