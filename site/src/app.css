@@ -7,9 +7,6 @@
   background: none;
 }
 
-.masthead { display: flex; flex-wrap: wrap; align-items: center; gap: 0.25rem; min-height: 2.25rem; margin-bottom: 0.5rem }
-h1 { margin-inline-end: auto; color: #5a2a1f; font-size: 1.6rem }
-
 main { display: grid; grid-template-columns: minmax(0, 1fr) 22rem; align-items: start; gap: 1rem }
 .land, .sidebar { display: grid; grid-template-columns: minmax(0, 1fr); gap: 0.5rem }
 
@@ -17,6 +14,5 @@ main { display: grid; grid-template-columns: minmax(0, 1fr) 22rem; align-items: 
 
 @media (max-width: 56rem) {
   .page { padding-inline: 0.4rem }
-  h1 { font-size: 1.3rem }
   main { grid-template-columns: minmax(0, 1fr); gap: 0.5rem }
 }

@@ -1,16 +1,16 @@
+import widgets/dialog { ConfirmDialog }
 import widgets/tabs
 import widgets/tooltips { Tooltips }
 import ./advice { Advice }
 import ./board { Board }
 import ./hand { Hand }
 import ./lenses { Lenses }
+import ./masthead { Masthead }
 import ./scoreboard { Scoreboard }
 
 view Page() {
   <div class="page light">
-    <header class="masthead">
-      <h1>"Walls With Small Doors"</h1>
-    </header>
+    <Masthead/>
     <main>
       <div class="land">
         <Lenses/>
@@ -19,6 +19,7 @@ view Page() {
       </div>
       <div class="sidebar"><Hand/><Scoreboard/></div>
     </main>
+    <ConfirmDialog/>
     <Tooltips/>
   </div>
 }

@@ -64,16 +64,19 @@ pub fn flip() { @pose = @pose.flipped() }
 pub fn aim_at(target: Aim) { @aim = target }
 pub fn withdraw() { @aim = none }
 
-pub fn let_go() { (@pose, @aim) = (Pose {}, none) }
+// Any change to the game, even one from another tab, may put a different piece in the player's hand.
+task hold_afresh {
+  restart on play.game
 
-// A piece that's refused stays in the player's hand, just as it was.
+  (@pose, @aim) = (Pose {}, none)
+}
+
+// A piece that's refused stays where it's aimed, and the advice under the map says why.
 pub fn lay() {
   where_to = @placement else return
   play.make_move(:lay(@slot, where_to)) catch _ { return }
-  let_go()
 }
 
 pub fn discard() {
-  play.make_move(:discard(@slot)) catch _ { return }
-  let_go()
+  if @piece is not none { play.make_move(:discard(@slot)) }
 }

@@ -1,11 +1,17 @@
-// The game in progress.
+// The game in progress, which is saved in the browser after every move.
+import storage
 import ./rules/game { Move }
-import ./rules/hillsides { Hillside }
+import ./rules/journal { Journal }
 import ./rules/score { score_of }
 
-pub var hillside = Hillside.first_fold
-pub var game = Hillside.first_fold.deal()
+live journal = storage.slot("walls-with-small-doors", Journal {})
+
+pub live hillside = @journal.value.hillside
+pub live game = @journal.value.game()
 pub live score = score_of(@game.highland)
 pub live stars = @score.stars(@hillside.targets())
+pub live has_moved = not @journal.value.attempt().moves.is_empty()
 
-pub fn make_move(move: Move) { @game.play(move) }
+pub fn make_move(move: Move) { @journal.change(it => it.play(move)) }
+pub fn undo() { @journal.change(it => it.undo()) }
+pub fn start_over() { @journal.change(it => it.start_over(none)) }

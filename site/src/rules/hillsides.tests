@@ -51,7 +51,7 @@ expect outcome(:whole_mountain, """
   == (314, 3)
 
 test "no herd is settled before the first piece" (hillside: Hillside) {
-  expect score_of(hillside.deal().highland).settled_herds() == 0
+  expect score_of(hillside.deal().highland).herds.all(herd => not herd.pasture.is_settled())
 }
 
 test "a shuffle changes only the order of the pieces" (hillside: Hillside, seed: u32) {

@@ -80,12 +80,15 @@ pub fn Score.total(self) -> Int {
   @herds.sum(herd => herd.points().total()) + @wild.sum(wild => wild.points())
 }
 
-pub fn Score.settled_herds(self) -> Int { @herds.count(herd => herd.pasture.is_settled()) }
-
-// The totals that earn the second and third stars.
-pub data Targets { two_stars: Int, three_stars: Int }
+pub fn Score.is_every_herd_settled(self) -> Bool { @herds.all(herd => herd.pasture.is_settled()) }
 
 pub fn Score.stars(self, targets: Targets) -> Int {
-  if @settled_herds() < @herds.size { return 0 }
-  if @total() >= targets.three_stars { 3 } else if @total() >= targets.two_stars { 2 } else { 1 }
+  if @is_every_herd_settled() { targets.stars_for(@total()) } else { 0 }
+}
+
+// The totals that earn the second and third stars. Settling every herd earns the first.
+pub data Targets { two_stars: Int, three_stars: Int }
+
+pub fn Targets.stars_for(self, total: Int) -> Int {
+  if total >= @three_stars { 3 } else if total >= @two_stars { 2 } else { 1 }
 }

@@ -1,0 +1,25 @@
+// The title, and the buttons that act on the game as a whole.
+import icons { Icon }
+import widgets/dialog
+import ./play
+
+pub view Masthead() {
+  <header class="masthead">
+    <h1>"Walls With Small Doors"</h1>
+    <button class="ghost" disabled={not play.has_moved} on.click={play.undo()}>
+      <Icon name={icons.undo_2}/><span class="caption">"Undo"</span>
+    </button>
+    <button class="ghost" disabled={not play.has_moved} on.click={ask_to_start_over()}>
+      <Icon name={icons.eraser}/><span class="caption">"Start over"</span>
+    </button>
+  </header>
+}
+
+action ask_to_start_over() {
+  skip if running
+
+  detail = "Everything you've built here will be taken down. Your best score stays."
+  if await dialog.confirm("Start this hillside over?", detail: detail, accept: "Take it down", is_destructive: true) {
+    play.start_over()
+  }
+}
