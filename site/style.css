@@ -29,3 +29,8 @@ body {
 }
 .panel > header { display: flex; align-items: baseline; justify-content: space-between }
 .panel h2 { font-size: 1.1rem }
+
+dialog { background: var(--paper) }
+.wide-dialog { width: min(52rem, 100vw - 1rem); max-width: none }
+.wide-dialog header { display: flex; align-items: center; justify-content: space-between; margin: 0 }
+.wide-dialog h2 { font-size: 1.6rem }

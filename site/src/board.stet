@@ -27,7 +27,7 @@ pub view Board() {
       }
       on.contextmenu.prevent={held.turn()}
     >
-      <Scene/>
+      <Scene key={play.hillside}/>
     </svg>
   </div>
 }

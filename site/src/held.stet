@@ -64,7 +64,8 @@ pub fn flip() { @pose = @pose.flipped() }
 pub fn aim_at(target: Aim) { @aim = target }
 pub fn withdraw() { @aim = none }
 
-// Any change to the game, even one from another tab, may put a different piece in the player's hand.
+// Any change to the game, even one from another tab, may put a different piece in the player's
+// hand.
 task hold_afresh {
   restart on play.game
 

@@ -1,11 +1,17 @@
 // The title, and the buttons that act on the game as a whole.
 import icons { Icon }
 import widgets/dialog
+import ./atlas { Atlas }
 import ./play
 
 pub view Masthead() {
+  var is_choosing = false
+
   <header class="masthead">
     <h1>"Walls With Small Doors"</h1>
+    <button class="chooser" aria-haspopup="dialog" on.click={@is_choosing = true}>
+      <Icon name={icons.map}/>{play.hillside.title}<Icon name={icons.chevron_down}/>
+    </button>
     <button class="ghost" disabled={not play.has_moved} on.click={play.undo()}>
       <Icon name={icons.undo_2}/><span class="caption">"Undo"</span>
     </button>
@@ -13,13 +19,19 @@ pub view Masthead() {
       <Icon name={icons.eraser}/><span class="caption">"Start over"</span>
     </button>
   </header>
+  if @is_choosing { <Atlas on.close={@is_choosing = false}/> }
 }
 
 action ask_to_start_over() {
   skip if running
 
   detail = "Everything you've built here will be taken down. Your best score stays."
-  if await dialog.confirm("Start this hillside over?", detail: detail, accept: "Take it down", is_destructive: true) {
+  if await dialog.confirm(
+    "Start this hillside over?",
+    detail: detail,
+    accept: "Take it down",
+    is_destructive: true,
+  ) {
     play.start_over()
   }
 }

@@ -1,6 +1,7 @@
 // The game in progress, which is saved in the browser after every move.
 import storage
 import ./rules/game { Move }
+import ./rules/hillsides { Hillside }
 import ./rules/journal { Journal }
 import ./rules/score { score_of }
 
@@ -15,3 +16,5 @@ pub live has_moved = not @journal.value.attempt().moves.is_empty()
 pub fn make_move(move: Move) { @journal.change(it => it.play(move)) }
 pub fn undo() { @journal.change(it => it.undo()) }
 pub fn start_over() { @journal.change(it => it.start_over(none)) }
+pub fn go_to(place: Hillside) { @journal.change(it => it.hillside = place) }
+pub fn best_on(place: Hillside) -> Int? { @journal.value.best.get(place.name) }

@@ -9,7 +9,12 @@ import ./score { score_of }
 pub data Attempt { seed: u32? = none, moves: List<Move> = [] }
 
 // The maps go by a hillside's name. `best` has the highest total reached with every herd settled.
-pub data Journal { hillside: Hillside = :first_fold, attempts: Map<Text, Attempt> = Map(), best: Map<Text, Int> = Map() }
+pub data Journal {
+  hillside: Hillside = :first_fold,
+  attempts: Map<Text, Attempt> = Map(),
+  best: Map<Text, Int> = Map(),
+}
+
 pub Journal is Json
 
 pub fn Journal.attempt(self) -> Attempt { @attempts.get(@hillside.name) else Attempt {} }
@@ -17,7 +22,10 @@ pub fn Journal.attempt(self) -> Attempt { @attempts.get(@hillside.name) else Att
 pub fn Journal.game(self) -> Game {
   attempt = @attempt()
   var game = @hillside.deal(seed: attempt.seed)
-  for move in attempt.moves { game.play(move) catch _ { continue } }
+  for move in attempt.moves {
+    game.play(move) catch _ { continue }
+  }
+
   game
 }
 

@@ -1,0 +1,37 @@
+import test_tabs { BrowserTab, css, open_tab }
+
+with test_tabs
+
+fn go_to(tab: BrowserTab, hillside: Hillside) {
+  tab.click(css(".chooser"))
+  tab.click(css(".hillside-{hillside.name}"))
+}
+
+test "each hillside keeps its own game" {
+  tab = open_tab("/")
+  tab.click("Discard")
+  go_to(tab, :vicuna_pass)
+  expect tab.is_visible("10 left") and tab.is_disabled("Undo")
+  tab.reload()
+  expect tab.texts(css(".chooser")) == ["Vicuña Pass"]
+  go_to(tab, :first_fold)
+  expect tab.is_visible("5 left")
+}
+
+test "the fox's lens is put away on a hillside with no fox" {
+  tab = open_tab("/")
+  go_to(tab, :fox_country)
+  tab.click("Fox")
+  expect tab.count(css(".room")) == 1
+  go_to(tab, :first_fold)
+  expect tab.texts(css("[aria-selected=true]")) == ["Landscape"] and tab.count(css(".shut")) == 0
+}
+
+test "the largest hillside lists its four herds and both wild ranges" {
+  tab = open_tab("/")
+  go_to(tab, :whole_mountain)
+  expect tab.texts(css("#map .flag")) == ["6", "5", "4", "7"]
+
+  // Ten of the 77 squares are crags.
+  expect tab.texts(css(".points")) == ["0", "0", "0", "0", "67", "33"]
+}
