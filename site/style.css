@@ -28,7 +28,7 @@ body {
   background: var(--paper);
 }
 .panel > header { display: flex; align-items: baseline; justify-content: space-between }
-.panel h2 { font-size: 1.1rem }
+.panel h2 { margin: 0; font-size: 1.1rem }
 
 dialog { background: var(--paper) }
 .wide-dialog { width: min(52rem, 100vw - 1rem); max-width: none }

@@ -17,6 +17,11 @@ live remark = if not held.thirsty.is_empty() {
 } else if held.outcome is some(highland)
     and forecast(play.score, score_of(highland)) is some(change) {
   change
+} else if play.game.is_over() {
+  Remark {
+    tone: :calm,
+    text: "The day's work is done. Choose an animal above the map to see the rooms that you made for it.",
+  }
 } else {
   Remark { tone: :calm, text: story(play.hillside) }
 }

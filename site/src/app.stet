@@ -3,9 +3,11 @@ import widgets/tabs
 import widgets/tooltips { Tooltips }
 import ./advice { Advice }
 import ./board { Board }
+import ./ending { Ending }
 import ./hand { Hand }
 import ./lenses { Lenses }
 import ./masthead { Masthead }
+import ./play
 import ./scoreboard { Scoreboard }
 
 view Page() {
@@ -17,7 +19,10 @@ view Page() {
         <tabs.Panel id="lenses" class="lens-panel"><Board/></tabs.Panel>
         <Advice/>
       </div>
-      <div class="sidebar"><Hand/><Scoreboard/></div>
+      <div class="sidebar">
+        if play.game.is_over() { <Ending/> } else { <Hand/> }
+        <Scoreboard/>
+      </div>
     </main>
     <ConfirmDialog/>
     <Tooltips/>

@@ -9,6 +9,19 @@
 /* What's under the pointer changes as a piece moves, and a click would be lost along with it. */
 #map :global(*) { pointer-events: none }
 
+/* The sun sets when a game is over. */
+.board::after {
+  content: "";
+  position: absolute;
+  inset: 0;
+  background: linear-gradient(#4b2a8a8c, #ff7a3d73 13%, #ff9a3d26 22%, #4b2a8a38);
+  opacity: 0;
+  transition: opacity 1.5s;
+  pointer-events: none;
+}
+.dusk::after { opacity: 1 }
+.dusk #map { cursor: default }
+
 .held { filter: drop-shadow(0 0 2px #fff) drop-shadow(0 0 2px #fff) drop-shadow(0 7px 3px #3b241266); translate: 0 -3px }
 
 .held.refused { filter: grayscale(1) drop-shadow(0 0 2px #e11) drop-shadow(0 0 3px #e11) }

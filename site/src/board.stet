@@ -9,7 +9,11 @@ import ./lenses
 import ./play
 
 pub view Board() {
-  <div class="board" class.through-lens={lenses.lens != :landscape}>
+  <div
+    class="board"
+    class.dusk={play.game.is_over()}
+    class.through-lens={lenses.lens != :landscape}
+  >
     <Terrain ground={play.game.highland.land.ground}/>
     <svg
       id="map"

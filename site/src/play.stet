@@ -15,6 +15,11 @@ pub live has_moved = not @journal.value.attempt().moves.is_empty()
 
 pub fn make_move(move: Move) { @journal.change(it => it.play(move)) }
 pub fn undo() { @journal.change(it => it.undo()) }
-pub fn start_over() { @journal.change(it => it.start_over(none)) }
+pub fn start_over() { @journal.change(it => it.start_over(it.attempt().seed)) }
 pub fn go_to(place: Hillside) { @journal.change(it => it.hillside = place) }
 pub fn best_on(place: Hillside) -> Int? { @journal.value.best.get(place.name) }
+
+pub fn shuffle() {
+  seed = u32(Random.below(u32.max_value()))
+  @journal.change(it => it.start_over(seed))
+}

@@ -1,6 +1,7 @@
 .scoreboard { gap: 0.2rem }
 .scoreboard .total { font-size: 1.5rem; font-variant-numeric: lining-nums }
 .rating { font-size: 1.3rem; line-height: 1 }
+.progress { display: flex; align-items: center; justify-content: space-between; min-height: 1.8rem }
 .goal { font-size: 0.85rem }
 
 ul { margin: 0.2rem 0 0; padding: 0; list-style: none }

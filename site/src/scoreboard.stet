@@ -12,7 +12,12 @@ pub view Scoreboard() {
       <h2 class="total">{play.score.total().with_noun("point", "points")}</h2>
       <span class="rating"><Stars earned={play.stars}/></span>
     </header>
-    <p class="goal muted">{next_goal()}</p>
+    <div class="progress">
+      <p class="goal muted">{next_goal()}</p>
+      if play.stars > 0 and not play.game.is_over() {
+        <button class="small primary" on.click={play.make_move(:finish)}>"Finish"</button>
+      }
+    </div>
     <ul>
       for index, herd in play.score.herds key index {
         <HerdRow herd={herd} tassel={tassel_of(index)}/>

@@ -1,0 +1,34 @@
+// What takes the hand's place once a game is over.
+import icons { Icon }
+import ./art/stars { Stars }
+import ./play
+
+table verdict(stars: Int) -> Str {
+  0    => "Night falls on a restless herd"
+  1    => "Every herd is home"
+  2    => "Good walls, good neighbors"
+  else => "A mountain with room for everyone"
+}
+
+pub view Ending() {
+  <section class="panel ending" aria-label="Result">
+    <span class="rating"><Stars earned={play.stars}/></span>
+    <h2>{verdict(play.stars)}</h2>
+    if play.stars == 0 {
+      <p class="muted">"The pieces have run out. Undo a few, or begin afresh."</p>
+    } else if play.best_on(play.hillside) is some(best) {
+      <p class="muted">"You scored {play.score.total()}, and your best here is {best}."</p>
+    }
+    if play.stars > 0 and play.hillside.next() is some(next) {
+      <button class="primary" on.click={play.go_to(next)}>
+        "On to {next.title}"<Icon name={icons.arrow_right}/>
+      </button>
+    }
+    <div class="again">
+      <button on.click={play.start_over()}><Icon name={icons.rotate_ccw}/>"Play again"</button>
+      <button data-tip="Play again with the pieces in a new order" on.click={play.shuffle()}>
+        <Icon name={icons.shuffle}/>"Shuffle"
+      </button>
+    </div>
+  </section>
+}

@@ -1,0 +1,69 @@
+import json
+import test_tabs { BrowserTab, css, open_tab }
+import ./rules/grid { Corner }
+import ./rules/journal { Journal }
+import ./rules/pieces { Placement, Pose, Turns }
+
+with test_tabs
+
+// First Fold, with the pen of 102 points that the scoreboard's tests build by hand.
+fn open_with_a_pen() -> BrowserTab {
+  var journal = Journal {}
+  for (slot, x, y, turns) in [
+    (2, 6, 2, 1), (0, 4, 4, 2), (0, 4, 2, 0), (1, 3, 3, 0), (0, 4, 2, 3),
+  ] {
+    journal.play(:lay(slot, Placement {
+      top_left: Corner { x, y },
+      pose: Pose { turns: Turns(turns) },
+    }))
+  }
+
+  tab = open_tab("/")
+  tab.store(:local, "walls-with-small-doors", json.encode(journal))
+  tab
+}
+
+test "finishing gives the result, and leads on to the next hillside" {
+  tab = open_with_a_pen()
+  tab.click("Finish")
+  expect tab.is_visible("You scored 102, and your best here is 102.")
+  expect tab.count(css(".ending .star.earned")) == 1 and not tab.is_visible("Finish")
+  tab.click("On to Vicuña Pass")
+  expect tab.is_visible("10 left")
+}
+
+test "finishing can be undone" {
+  tab = open_with_a_pen()
+  tab.click("Finish")
+  tab.click("Undo")
+  expect tab.is_visible("1 left") and tab.texts(css(".total")) == ["102 points"]
+}
+
+test "the best score outlasts playing again" {
+  tab = open_with_a_pen()
+  tab.click("Finish")
+  tab.click("Play again")
+  expect tab.texts(css(".total")) == ["69 points"]
+  tab.click("First Fold")
+  expect tab.texts(css(".hillside small"))[..2] == ["Best: 102", "Not yet settled"]
+  expect tab.count(css(".hillside .star.earned")) == 1
+}
+
+test "running out of pieces with a herd loose wins nothing" {
+  tab = open_tab("/")
+  expect not tab.is_visible("Finish")
+  for _ in 0..6 { tab.click("Discard") }
+  expect tab.is_visible("Night falls on a restless herd")
+    and not tab.is_visible("On to Vicuña Pass")
+}
+
+test "a shuffled deal is new, and stays the same through a reload" {
+  tab = open_tab("/")
+  as_written = tab.texts(css(".slot"))
+  for _ in 0..6 { tab.click("Discard") }
+  tab.click("Shuffle")
+  shuffled = tab.texts(css(".slot"))
+  expect shuffled != as_written and tab.is_visible("6 left")
+  tab.reload()
+  expect tab.texts(css(".slot")) == shuffled
+}
