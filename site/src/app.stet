@@ -5,13 +5,14 @@ import ./advice { Advice }
 import ./board { Board }
 import ./ending { Ending }
 import ./hand { Hand }
+import ./keys
 import ./lenses { Lenses }
 import ./masthead { Masthead }
 import ./play
 import ./scoreboard { Scoreboard }
 
 view Page() {
-  <div class="page light">
+  <div class="page light" on.keydown={keys.press(event)}>
     <Masthead/>
     <main>
       <div class="land">

@@ -5,6 +5,7 @@ import ./art/rooms { Doors, Rooms, Tracks }
 import ./art/stonework { Sections }
 import ./art/terrain { Terrain }
 import ./held { Aim }
+import ./keys
 import ./lenses
 import ./play
 
@@ -19,7 +20,7 @@ pub view Board() {
       id="map"
       viewBox="0 0 {picture_width} {picture_height}"
       role="application"
-      aria-label="The hillside"
+      aria-label="The hillside. Arrow keys move the piece, and Enter lays it."
       tabindex="0"
       on.pointermove={held.aim_at(aim_of(event))}
       on.pointerleave={held.withdraw()}
@@ -29,6 +30,7 @@ pub view Board() {
         held.aim_at(aim_of(event))
         held.lay()
       }
+      on.keydown={keys.press_on_map(event)}
       on.contextmenu.prevent={held.turn()}
     >
       <Scene key={play.hillside}/>

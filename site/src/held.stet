@@ -1,6 +1,6 @@
 // The piece that the player is holding, and where it's aimed.
 import ./play
-import ./rules/grid { Corner, columns }
+import ./rules/grid { Corner, Heading, columns, rows }
 import ./rules/highland { Highland, Resident }
 import ./rules/pieces { Piece, Placement, Pose }
 
@@ -51,18 +51,35 @@ fn centered_on(target: Aim, loose: Piece, turned: Pose) -> Placement {
 }
 
 fn nearest_start(middle: F64, length: Int) -> Int {
-  (middle - F64(length) / 2.0).round().to_int_clamped(0, columns)
+  (middle - half(length)).round().to_int_clamped(0, columns)
 }
+
+fn half(length: Int) -> F64 { F64(length) / 2.0 }
 
 pub fn choose(new_slot: Int) {
   if new_slot != @slot { @pose = Pose {} }
   @chosen_slot = new_slot
 }
 
+pub fn choose_next() {
+  if @piece is not none { choose((@slot + 1) % play.game.hand.size) }
+}
+
 pub fn turn() { @pose = @pose.turned() }
 pub fn flip() { @pose = @pose.flipped() }
 pub fn aim_at(target: Aim) { @aim = target }
 pub fn withdraw() { @aim = none }
+
+// Moves the piece one square, or brings it onto the middle of the map.
+pub fn nudge(heading: Heading) {
+  posed = @piece?.posed(@pose) else return
+  if @placement is some(current) {
+    corner = current.top_left.moved(heading)
+    @aim = Aim { x: F64(corner.x) + half(posed.width()), y: F64(corner.y) + half(posed.height()) }
+  } else {
+    @aim = Aim { x: half(columns), y: half(rows) }
+  }
+}
 
 // Any change to the game, even one from another tab, may put a different piece in the player's
 // hand.

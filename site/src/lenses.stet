@@ -22,6 +22,11 @@ pub live lens = if @choices.has(@chosen) { @chosen } else { Lens.landscape }
 // The lenses look ahead, and show the land as the held piece would leave it.
 pub live highland = held.outcome else play.game.highland
 
+pub fn choose_next() {
+  current = @choices.find(@lens) else panic("the lens is one of the choices")
+  @chosen = @choices[(current + 1) % @choices.size]
+}
+
 pub view Lenses() {
   <tabs.Tabs
     id="lenses"

@@ -1,0 +1,43 @@
+import test_tabs { BrowserTab, css, open_tab }
+
+with test_tabs
+
+fn press_all(tab: BrowserTab, names: Str) {
+  for name in names.words() { tab.press_in(css("#map"), name) }
+}
+
+test "a pen can be built with the keyboard alone" {
+  tab = open_tab("/")
+
+  // This builds a pen of two squares by two, with a stile on the east and a ditch on the west.
+  press_all(tab, "up left enter")
+  press_all(tab, "r r up left down enter")
+  press_all(tab, "n r f r r r up down enter")
+  press_all(tab, "r r r up left enter")
+  expect tab.texts(css(".herd-red .reason")) == ["Too little grass: 4 tufts for 5 alpacas"]
+  press_all(tab, "ctrl+z")
+  expect tab.is_visible("3 left")
+}
+
+test "Enter lays nothing until the piece is on the map, or once it's been taken off" {
+  tab = open_tab("/")
+  press_all(tab, "enter up escape enter")
+  expect tab.is_visible("6 left")
+  press_all(tab, "up enter enter")
+  expect tab.is_visible("5 left")
+}
+
+test "V goes round the lenses" {
+  tab = open_tab("/")
+  press_all(tab, "v v")
+  expect tab.texts(css("[aria-selected=true]")) == ["Vicuña"]
+  press_all(tab, "v v")
+  expect tab.texts(css("[aria-selected=true]")) == ["Landscape"]
+}
+
+test "the keys build nothing once the game is over" {
+  tab = open_tab("/")
+  for _ in 0..6 { tab.click("Discard") }
+  press_all(tab, "n r f up enter")
+  expect tab.count(css("#map .section")) == 0
+}
