@@ -4,7 +4,7 @@
 .board :global(.terrain) { transition: filter 0.35s }
 .through-lens :global(.terrain) { filter: saturate(0.6) brightness(1.06) }
 
-#map { position: absolute; inset: 0; width: 100%; cursor: crosshair; user-select: none; border-radius: inherit; outline-offset: -3px }
+#map { position: absolute; inset: 0; width: 100%; cursor: crosshair; user-select: none; touch-action: pinch-zoom; border-radius: inherit; outline-offset: -3px }
 
 /* What's under the pointer changes as a piece moves, and a click would be lost along with it. */
 #map :global(*) { pointer-events: none }
@@ -20,7 +20,7 @@
   pointer-events: none;
 }
 .dusk::after { opacity: 1 }
-.dusk #map { cursor: default }
+.dusk #map { cursor: default; touch-action: auto }
 
 .held { filter: drop-shadow(0 0 2px #fff) drop-shadow(0 0 2px #fff) drop-shadow(0 7px 3px #3b241266); translate: 0 -3px }
 

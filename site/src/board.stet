@@ -19,17 +19,14 @@ pub view Board() {
     <svg
       id="map"
       viewBox="0 0 {picture_width} {picture_height}"
-      role="application"
+      role="button"
       aria-label="The hillside. Arrow keys move the piece, and Enter lays it."
       tabindex="0"
-      on.pointermove={held.aim_at(aim_of(event))}
-      on.pointerleave={held.withdraw()}
-      on.click={
-        // The second half of a double click would lay the next piece on top of this one.
-        if event.click_count > 1 { return }
-        held.aim_at(aim_of(event))
-        held.lay()
-      }
+      on.pointerdown={point(event)}
+      on.pointermove={point(event)}
+      on.pointerleave={if not held.is_by_touch { held.withdraw() }}
+      // The second half of a double click would lay the next piece on top of this one.
+      on.click={if not held.is_by_touch and event.click_count <= 1 { held.lay() }}
       on.keydown={keys.press_on_map(event)}
       on.contextmenu.prevent={held.turn()}
     >
@@ -51,6 +48,8 @@ view Scene() {
   if lenses.lens is :eyes_of(species) { <Doors land={lenses.highland.land} species={species}/> }
   for resident in held.thirsty { <ThirstBubble resident={resident}/> }
 }
+
+fn point(event: PointerEvent) { held.aim_at(aim_of(event), event.touch or event.pen) }
 
 fn aim_of(event: PointerEvent) -> Aim {
   scale = F64(picture_width) / event.width

@@ -1,5 +1,5 @@
 import test_tabs { css, open_tab }
-import ./steps { aim, hold, is_built_at, lay }
+import ./steps { aim, hold, is_built_at, lay, in_picture }
 
 with test_tabs
 
@@ -49,4 +49,21 @@ test "a discarded piece builds nothing" {
   tab.click("Discard")
   expect tab.texts(css(".slot")) == ["Ditch", "Wall and stile", "Stone wall"]
   expect tab.count(css("#map .section")) == 0
+}
+
+test "a finger drags the piece into place, and a button lays it" {
+  tab = open_tab("/")
+  tab.resize(390, 800)
+  hold(tab, 2)
+  (start, end) = (in_picture(2.5, 5.5), in_picture(6.5, 2.5))
+  tab.finger_down(css("#map"), start.0, start.1)
+  tab.finger_move(css("#map"), end.0, end.1)
+  tab.finger_up()
+  expect tab.count(css(".held .section")) == 2 and tab.is_visible("6 left")
+
+  tab.tap("Lay it here")
+  expect is_built_at(tab, "stile", 7.0, 2.5) and tab.is_disabled("Lay it here")
+
+  tab.tap(css("#map"))
+  expect tab.is_visible("5 left") and not tab.is_disabled("Lay it here")
 }

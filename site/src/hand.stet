@@ -11,6 +11,11 @@ pub view Hand() {
       <h2>"Your pieces"</h2>
       <span class="muted">"{play.game.pieces_left()} left"</span>
     </header>
+    if held.is_by_touch {
+      <button class="primary" disabled={held.outcome is none} on.click={held.lay()}>
+        <Icon name={icons.check}/>"Lay it here"
+      </button>
+    }
     <div class="slots">
       for slot, piece in play.game.hand key slot {
         is_held = slot == held.slot

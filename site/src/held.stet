@@ -11,6 +11,9 @@ var chosen_slot = 0
 pub var pose = Pose {}
 var aim: Aim? = none
 
+// A finger can't hover and hides what's under it, so it only aims, and a button lays the piece.
+pub var is_by_touch = false
+
 // The hand shrinks toward the end of a game, and may lose the slot that was chosen.
 pub live slot = min(@chosen_slot, play.game.hand.size - 1)
 live piece: Piece? = play.game.hand.get(@slot)
@@ -67,7 +70,7 @@ pub fn choose_next() {
 
 pub fn turn() { @pose = @pose.turned() }
 pub fn flip() { @pose = @pose.flipped() }
-pub fn aim_at(target: Aim) { @aim = target }
+pub fn aim_at(target: Aim, by_touch: Bool) { (@aim, @is_by_touch) = (target, by_touch) }
 pub fn withdraw() { @aim = none }
 
 // Moves the piece one square, or brings it onto the middle of the map.

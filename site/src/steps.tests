@@ -1,15 +1,12 @@
 // What the page tests have in common.
 import test_tabs { BrowserTab, css }
 
-// The pixel for a place that's measured in squares from the map's top left corner.
-pub fn pixel_at(tab: BrowserTab, x: F64, y: F64) -> (F64, F64) {
-  scale = tab.bounding_box(css("#map")).width / 840.0
-  ((24.0 + 72.0 * x) * scale, (104.0 + 72.0 * y) * scale)
-}
+// The picture's coordinates for a place that's measured in squares from the map's top left corner.
+pub fn in_picture(x: F64, y: F64) -> (F64, F64) { (24.0 + 72.0 * x, 104.0 + 72.0 * y) }
 
 // Puts the middle of the held piece over this place.
 pub fn aim(tab: BrowserTab, x: F64, y: F64) {
-  (across, down) = pixel_at(tab, x, y)
+  (across, down) = in_picture(x, y)
   tab.point_at(css("#map"), across, down)
 }
 
@@ -27,11 +24,13 @@ pub fn hold(tab: BrowserTab, place: Int, turns: Int = 0) {
 
 // Whether this barrier is drawn with its middle on this place.
 pub fn is_built_at(tab: BrowserTab, barrier: Str, x: F64, y: F64) -> Bool {
-  (map, box) =
-    (tab.bounding_box(css("#map")), tab.bounding_box(css(".built [data-barrier={barrier}]")))
-  (across, down) = pixel_at(tab, x, y)
-  (box.x + box.width / 2.0 - map.x - across).abs() < 8.0
-    and (box.y + box.height / 2.0 - map.y - down).abs() < 8.0
+  map = tab.bounding_box(css("#map"))
+  box = tab.bounding_box(css(".built [data-barrier={barrier}]"))
+  scale = 840.0 / map.width
+  (across, down) = in_picture(x, y)
+  off_across = (box.x + box.width / 2.0 - map.x) * scale - across
+  off_down = (box.y + box.height / 2.0 - map.y) * scale - down
+  off_across.abs() < 8.0 and off_down.abs() < 8.0
 }
 
 // On First Fold, this builds all but the top left corner of a pen two squares wide and three high,
