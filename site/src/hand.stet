@@ -1,6 +1,7 @@
 // The pieces in the player's hand, and those still to come.
 import icons { Icon }
 import ./art/stonework { PiecePicture }
+import ./doors { PieceNote }
 import ./held
 import ./play
 import ./words { piece_name }
@@ -25,9 +26,14 @@ pub view Hand() {
         </button>
       }
     </div>
+    if held.piece is some(piece) { <PieceNote piece={piece}/> }
     <div class="tools">
-      <button on.click={held.turn()}><Icon name={icons.rotate_cw}/>"Turn"</button>
-      <button on.click={held.flip()}><Icon name={icons.arrow_left_right}/>"Flip"</button>
+      <button data-tip="Or right-click the map" data-tip-keys="R" on.click={held.turn()}>
+        <Icon name={icons.rotate_cw}/>"Turn"
+      </button>
+      <button data-tip="Mirror the piece" data-tip-keys="F" on.click={held.flip()}>
+        <Icon name={icons.arrow_left_right}/>"Flip"
+      </button>
       <button on.click={held.discard()}><Icon name={icons.x}/>"Discard"</button>
     </div>
     if not play.game.pile.is_empty() { <Pile/> }

@@ -16,7 +16,7 @@ pub var is_by_touch = false
 
 // The hand shrinks toward the end of a game, and may lose the slot that was chosen.
 pub live slot = min(@chosen_slot, play.game.hand.size - 1)
-live piece: Piece? = play.game.hand.get(@slot)
+pub live piece: Piece? = play.game.hand.get(@slot)
 
 live placement = if @piece is some(piece) and @aim is some(aim) {
   some(centered_on(aim, piece, @pose))

@@ -2,10 +2,12 @@
 import icons { Icon }
 import widgets/dialog
 import ./atlas { Atlas }
+import ./guide { Guide }
 import ./play
 
 pub view Masthead() {
   var is_choosing = false
+  var is_reading = false
 
   <header class="masthead">
     <h1>"Walls With Small Doors"</h1>
@@ -18,7 +20,11 @@ pub view Masthead() {
     <button class="ghost" disabled={not play.has_moved} on.click={ask_to_start_over()}>
       <Icon name={icons.eraser}/><span class="caption">"Start over"</span>
     </button>
+    <button class="ghost" aria-haspopup="dialog" on.click={@is_reading = true}>
+      <Icon name={icons.book_open}/><span class="caption">"How to play"</span>
+    </button>
   </header>
+  if @is_reading { <Guide on.close={@is_reading = false}/> }
   if @is_choosing { <Atlas on.close={@is_choosing = false}/> }
 }
 

@@ -16,7 +16,7 @@ pub fn the_species(species: Species) -> Text {
 }
 
 pub fn piece_name(piece: Piece) -> Text {
-  barriers = Barrier.all.filter(barrier => piece.spans.any(span => span.barrier == barrier))
+  barriers = piece.barriers()
   if barriers is [only] { return only.label }
   capitalized(listed(barriers.map(barrier => barrier.name.replace("_", " "))))
 }

@@ -57,6 +57,11 @@ fn Span.shifted(self, offset: Corner) -> Span {
   }
 }
 
+// The kinds of barrier that the piece is made of.
+pub fn Piece.barriers(self) -> List<Barrier> {
+  Barrier.all.filter(barrier => @spans.any(span => span.barrier == barrier))
+}
+
 pub fn Piece.width(self) -> Int { @spans.map(span => max(span.from.x, span.to.x)).max() else 0 }
 pub fn Piece.height(self) -> Int { @spans.map(span => max(span.from.y, span.to.y)).max() else 0 }
 

@@ -1,0 +1,25 @@
+import test_tabs { css, open_tab }
+
+with test_tabs
+
+test "the guide says who gets past each barrier" {
+  tab = open_tab("/")
+  tab.click("How to play")
+  expect tab.texts(css(".entry")) == [
+    "Stone wall", "nobody",
+    "Ditch", "vicuñas and foxes",
+    "Low gap", "viscachas and foxes",
+    "Creep hole", "viscachas",
+    "Stile", "herders",
+    "Gate", "alpacas and herders",
+  ]
+  tab.click("Close")
+  expect tab.count(css(".entry")) == 0
+}
+
+test "the hand says who the held piece lets through" {
+  tab = open_tab("/")
+  expect tab.is_visible("A stone wall lets nobody through.")
+  tab.click("Wall and stile")
+  expect tab.is_visible("A stile lets herders through.")
+}
