@@ -1,6 +1,7 @@
 // The line under the map. It says what the held piece would do, or else what the hillside asks for.
 import ./art/tassels { tassel_of }
 import ./held
+import ./lenses
 import ./play
 import ./rules/creatures { Species }
 import ./rules/highland { Resident }
@@ -17,6 +18,8 @@ live remark = if not held.thirsty.is_empty() {
 } else if held.outcome is some(highland)
     and forecast(play.score, score_of(highland)) is some(change) {
   change
+} else if lenses.lens is :eyes_of(species) {
+  Remark { tone: :calm, text: lens_caption(species) }
 } else if play.game.is_over() {
   Remark {
     tone: :calm,
@@ -28,6 +31,11 @@ live remark = if not held.thirsty.is_empty() {
 
 pub view Advice() {
   <p class="advice tone-{@remark.tone.name}" role="status">{@remark.text}</p>
+}
+
+fn lens_caption(species: Species) -> Text {
+  goal = if species == :herder { "each fold" } else { "water" }
+  "The tint is everywhere {the_species(species)} can go. Arrows mark the doors in use, and dots the shortest way to {goal}."
 }
 
 fn thirst_warning(thirsty: [Resident]) -> Text {

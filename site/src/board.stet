@@ -45,7 +45,7 @@ view Scene() {
   if held.sections is some(sections) {
     <g class="held" class.refused={not held.thirsty.is_empty()}><Sections sections={sections}/></g>
   }
-  if lenses.lens is :eyes_of(species) { <Doors land={lenses.highland.land} species={species}/> }
+  if lenses.lens is :eyes_of(species) { <Doors highland={lenses.highland} species={species}/> }
   for resident in held.thirsty { <ThirstBubble resident={resident}/> }
 }
 

@@ -1,7 +1,7 @@
 import test_tabs { BrowserTab, css, open_tab }
 import ./art/geometry { area_of }
 import ./rules/grid { square_at }
-import ./steps { aim, build_most_of_a_pen, lay }
+import ./steps { aim, build_most_of_a_pen, hold, lay }
 
 with test_tabs
 
@@ -55,4 +55,15 @@ test "the floor plans show what the held piece would do, until it's taken away" 
 
 test "only those who live on the hillside have a lens" {
   expect open_tab("/").texts(css("[role=tab]")) == ["Landscape", "Alpaca", "Vicuña", "Herder"]
+}
+
+test "a stile that leads nowhere isn't marked as a door" {
+  tab = open_tab("/")
+  tab.click("Herder")
+  expect tab.has_text(css(".advice"), "everywhere the herder can go")
+  hold(tab, 2)
+  aim(tab, 9.5, 3.5)
+  expect tab.count(css(".door")) == 1
+  aim(tab, 10.5, 3.5)
+  expect tab.count(css(".door")) == 0
 }

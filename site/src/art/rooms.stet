@@ -1,6 +1,6 @@
 // The land as one species experiences it: its rooms, its doors and its paths.
 import ../rules/creatures { Species, can_pass }
-import ../rules/grid { Heading, Square, columns, edge_beside, neighbor, rows }
+import ../rules/grid { Edge, Heading, Square, columns, edge_beside, neighbor, rows }
 import ../rules/highland { Highland }
 import ../rules/land { Land }
 import ../rules/pasture { leads_off_map }
@@ -87,9 +87,27 @@ pub view FloorPlan(highland: Highland, species: Species) {
   </svg>
 }
 
-// A pair of arrows across each barrier that this species can get past.
-pub view Doors(land: Land, species: Species) {
-  for section in land.sections().filter(section => can_pass(species, section.barrier)) {
+// The edges that someone of this species can get to and step across.
+fn crossings(highland: Highland, species: Species) -> Set<Edge> {
+  var edges = Set<Edge>()
+  for resident in highland.residents_of(species) {
+    for square in resident.range(highland.land).squares() {
+      for heading in Heading.all {
+        if highland.land.step(species, square, heading) is not none {
+          edges.add(edge_beside(square, heading))
+        }
+      }
+    }
+  }
+
+  edges
+}
+
+// A pair of arrows across each door that this species uses.
+pub view Doors(highland: Highland, species: Species) {
+  live used = crossings(highland, species)
+
+  for section in highland.land.sections().filter(section => @used.has(section.edge)) {
     (from, to) = edge_points(section.edge)
     <path
       class="door"
