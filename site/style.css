@@ -18,6 +18,9 @@ body {
     #f6edd9;
 }
 
+.panel button:not([class]) { background: #f1e4c8 }
+.panel button:not([class]):hover { background: #e8d6ae }
+
 .panel {
   display: grid;
   grid-template-columns: minmax(0, 1fr);

@@ -16,5 +16,5 @@
 .tone-bad { background: var(--bad) }
 
 @media (max-width: 34rem) {
-  .advice { min-height: calc(3lh + 0.5rem); font-size: 0.8rem }
+  .advice { min-height: calc(3lh + 0.5rem); padding-inline: 0.4rem; font-size: 0.78rem }
 }

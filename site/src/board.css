@@ -6,6 +6,8 @@
 
 #map { position: absolute; inset: 0; width: 100%; cursor: crosshair; user-select: none; touch-action: pinch-zoom; border-radius: inherit; outline-offset: -3px }
 
+#map:focus:not(:focus-visible) { outline: none }
+
 /* What's under the pointer changes as a piece moves, and a click would be lost along with it. */
 #map :global(*) { pointer-events: none }
 

@@ -40,7 +40,7 @@ view Neighbor(resident: Resident) {
       for i in 0..Int(resident.count) {
         <Animal
           species={resident.species}
-          feet={middle.plus(i * 22 - 11, 10 + i * 7)}
+          feet={middle.plus(i * 30 - 15, 9 + i * 11)}
           seed={resident.home + i * 3}
         />
       }
@@ -55,15 +55,16 @@ view Herd(index: Int, herd: HerdScore, spots: List<Point>) {
     data-species="alpaca"
     style.--herd={tassel_of(index).color}
   >
+    <circle class="fold" r="27" transform="translate({middle_of(herd.herd.home).text()})"/>
     for i, spot in spots key i {
       <g style.--fleece={fleeces[(i + index) % fleeces.size]}>
         <Animal species={:alpaca} feet={spot} seed={herd.herd.home + i}/>
       </g>
     }
-    <g class="flag" transform="translate({middle_of(herd.herd.home).plus(-27, -8).text()})">
+    <g class="flag" transform="translate({middle_of(herd.herd.home).plus(-21, -11).text()})">
       <path class="pole" d="M0 6V-33"/>
-      <path class="cloth" d="M0-33h26l-4 10l4 10h-26z"/>
-      <text x="11" y="-17.5">"{herd.herd.count}"</text>
+      <path class="cloth" d="M0-33h-25l4 10l-4 10h25z"/>
+      <text x="-10" y="-17.5">"{herd.herd.count}"</text>
     </g>
   </g>
 }

@@ -32,7 +32,7 @@ pub fn Hillside.deal(self, seed: u32? = none) -> Game {
 }
 
 pub table story(hillside: Hillside) -> Str {
-  :first_fold     => "Ring the herd with some water and a tuft of grass each. Leave a stile for the herder, and a ditch for the vicuñas to leap."
+  :first_fold     => "Lay your pieces on the map to ring the five alpacas, with a pool and five tufts of grass inside. Leave a stile for the herder, and a ditch for the vicuñas to leap."
   :vicuna_pass    => "Two herds graze the only way between two bands of vicuñas. Crags make free walls, but keep the pass open."
   :viscacha_rocks => "Viscachas can't leap a ditch or climb a stile. A creep hole is all the door they need."
   :fox_country    => "A ditch lets the fox in too. Wall round the fold itself, with a gate out to the pasture, and the herd sleeps safe."
