@@ -1,5 +1,6 @@
 import test_tabs { css, open_tab }
-import ./steps { aim, build_most_of_a_pen, hold, lay }
+import ./rules/helpers { played }
+import ./steps { aim, build_most_of_a_pen, hold, lay, open_saved }
 
 with test_tabs
 
@@ -39,4 +40,13 @@ test "the forecast warns of a pen with too little grass" {
   expect tab.texts(css(".advice")) == ["Red herd would have too little grass. You'd lose 2 points."]
   lay(tab, 4.5, 3.5)
   expect tab.texts(css(".herd-red .reason")) == ["Too little grass: 2 tufts for 5 alpacas"]
+}
+
+test "the forecast warns of a wall across the pass" {
+  tab = open_saved(played(:vicuna_pass, ""))
+  hold(tab, 1, turns: 1)
+  aim(tab, 4.0, 3.5)
+
+  // A range of 60 squares would become one of 24.
+  expect tab.texts(css(".advice")) == ["The vicuñas would be parted. You'd lose 36 points."]
 }

@@ -1,4 +1,6 @@
 import test_tabs { css, open_tab }
+import ./rules/helpers { played }
+import ./steps { open_saved }
 
 with test_tabs
 
@@ -18,4 +20,16 @@ test "everyone on the hillside is drawn" {
   expect tab.count(css("#map [data-species=vicuna] .animal")) == 2
   expect tab.count(css("#map [data-species=herder] .animal")) == 1
   expect tab.texts(css("#map .flag")) == ["5"]
+}
+
+test "the busiest hillside fits a phone" {
+  tab = open_saved(played(:whole_mountain, ""))
+  tab.resize(360, 740)
+  expect not tab.overflows_horizontally(css("html"))
+}
+
+test "clicking at random breaks nothing" {
+  set_time_limit(120s)
+  tab = open_tab("/")
+  expect tab.run_random_steps(60) succeeds
 }

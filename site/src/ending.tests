@@ -1,8 +1,8 @@
-import json
 import test_tabs { BrowserTab, css, open_tab }
 import ./rules/grid { Corner }
 import ./rules/journal { Journal }
 import ./rules/pieces { Placement, Pose, Turns }
+import ./steps { open_saved }
 
 with test_tabs
 
@@ -18,9 +18,7 @@ fn open_with_a_pen() -> BrowserTab {
     }))
   }
 
-  tab = open_tab("/")
-  tab.store(:local, "walls-with-small-doors", json.encode(journal))
-  tab
+  open_saved(journal)
 }
 
 test "finishing gives the result, and leads on to the next hillside" {

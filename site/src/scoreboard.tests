@@ -1,5 +1,6 @@
 import test_tabs { css, open_tab }
-import ./steps { build_most_of_a_pen, hold, lay }
+import ./rules/helpers { played }
+import ./steps { build_most_of_a_pen, hold, lay, open_saved }
 
 with test_tabs
 
@@ -41,4 +42,24 @@ test "cutting off the spare tuft makes the pasture snug" {
   hold(tab, 1, turns: 2)
   lay(tab, 5.5, 2.5)
   expect tab.texts(css(".herd-red .reason"))[1] == "Snug +10"
+}
+
+test "walling both ends of the pass makes one pasture for two herds, and parts the vicuñas" {
+  tab = open_saved(played(:vicuna_pass, "4,2,1 - - - - - - 8,2,1"))
+
+  // The pass has 13 tufts for ten alpacas, and there are 24 squares to its west.
+  expect tab.texts(css(".herd-blue .reason"))
+    == ["4 settled +20", "3 tufts spare +4", "Herder shut out +0"]
+  expect tab.texts(css(".wild-vicuna .reason")) == ["Parted: the smaller range is 24 squares"]
+  expect tab.texts(css(".points")) == ["34", "24", "24"]
+}
+
+test "a fold is fox-proof behind a gate, and not behind a ditch" {
+  pasture = "7,2,1 2,3,2 7,3,1 6,1,0,f 2,2,0 8,1,2,f"
+  gated = open_saved(played(:fox_country, "{pasture} 1,2,1,f - 1,2,3,f 4,2,3,f 7,3,3,f 6,2,3,f"))
+  expect gated.texts(css(".herd-blue .reason"))
+    == ["7 settled +35", "Snug +10", "3-step walk +12", "Fox-proof +8"]
+
+  ditched = open_saved(played(:fox_country, "- 2,3,2 1,2,2 - 2,2,0 - - - - 4,2,1"))
+  expect ditched.texts(css(".herd-red .reason")).last() == "Fox gets in +0"
 }

@@ -1,5 +1,13 @@
 // What the page tests have in common.
-import test_tabs { BrowserTab, css }
+import json
+import test_tabs { BrowserTab, css, open_tab }
+import ./rules/journal { Journal }
+
+pub fn open_saved(journal: Journal) -> BrowserTab {
+  tab = open_tab("/")
+  tab.store(:local, "walls-with-small-doors", json.encode(journal))
+  tab
+}
 
 // The picture's coordinates for a place that's measured in squares from the map's top left corner.
 pub fn in_picture(x: F64, y: F64) -> (F64, F64) { (24.0 + 72.0 * x, 104.0 + 72.0 * y) }

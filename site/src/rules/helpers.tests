@@ -1,6 +1,9 @@
 import ./creatures { Barrier }
-import ./grid { Heading, edge_beside, square_at }
+import ./grid { Corner, Heading, edge_beside, square_at }
+import ./hillsides { Hillside }
+import ./journal { Journal }
 import ./land { Section }
+import ./pieces { Placement, Pose, Turns }
 
 pub fn section(column: Int, row: Int, side: Heading, barrier: Barrier) -> Section {
   Section { edge: edge_beside(square_at(column, row), side), barrier }
@@ -26,4 +29,23 @@ pub fn ring(
   }
 
   sections
+}
+
+// Uses the pieces in the order they're dealt. Each word of the plan is "x,y,turns", with ",f" for a
+// flip, or else "-" to discard the piece.
+pub fn played(hillside: Hillside, plan: Str) -> Journal {
+  var journal = Journal { hillside }
+  pieces = journal.game().hand + journal.game().pile
+  for i, word in plan.words().list() {
+    slot = journal.game().hand.find(pieces[i]) else panic("the piece is in the hand")
+    journal.play(if word == "-" { :discard(slot) } else { :lay(slot, read_placement(word)) })
+  }
+
+  journal
+}
+
+fn read_placement(word: Str) -> Placement {
+  numbers = word.split(',').list().filter_map(part => part.to_int())
+  pose = Pose { turns: Turns(numbers[2]), is_flipped: word.ends_with("f") }
+  Placement { top_left: Corner { x: numbers[0], y: numbers[1] }, pose }
 }

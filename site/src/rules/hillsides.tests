@@ -1,25 +1,10 @@
-import ./grid { Corner }
-import ./pieces { Placement, Pose, Turns }
+import ./helpers { played }
 import ./score { score_of }
 
-// Uses the pieces in the order they're dealt, and returns the total and the stars. Each word of the
-// plan is "x,y,turns", with ",f" for a flip, or else "-" to discard the piece.
+// The total and the stars.
 fn outcome(hillside: Hillside, plan: Str) -> (Int, Int) {
-  var game = hillside.deal()
-  pieces = game.hand + game.pile
-  for i, word in plan.words().list() {
-    slot = game.hand.find(pieces[i]) else panic("the piece is in the hand")
-    game.play(if word == "-" { :discard(slot) } else { :lay(slot, read_placement(word)) })
-  }
-
-  score = score_of(game.highland)
+  score = score_of(played(hillside, plan).game().highland)
   (score.total(), score.stars(hillside.targets()))
-}
-
-fn read_placement(word: Str) -> Placement {
-  numbers = word.split(',').list().filter_map(part => part.to_int())
-  pose = Pose { turns: Turns(numbers[2]), is_flipped: word.ends_with("f") }
-  Placement { top_left: Corner { x: numbers[0], y: numbers[1] }, pose }
 }
 
 // Three stars can be won everywhere. A separate solver found these plans and worked out their
