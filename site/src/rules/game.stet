@@ -43,6 +43,20 @@ pub fn Game.play(edit self, move: Move) {
   claim if fails { identical(self, old self) }
   claim if succeeds and move is not :finish { @pieces_left() == old @pieces_left() - 1 }
 
+  // Laying a piece does just what trying it showed, and no other move touches the land.
+  claim if succeeds {
+    @highland
+      == if move is :lay(slot, placement) {
+        (old self).try_laying(slot, placement)
+      } else {
+        old @highland
+      }
+  }
+
+  claim if move is :lay(slot, placement) and (old self).try_laying(slot, placement) returns _ {
+    succeeds
+  }
+
   // Nobody is moved or removed to make room for a wall.
   claim @highland.residents == old @highland.residents
 

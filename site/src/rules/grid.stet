@@ -41,6 +41,11 @@ pub fn row_of(square: Square) -> Int { square / columns }
 
 // Returns none at the rim of the map.
 pub fn neighbor(square: Square, heading: Heading) -> Square? {
+  spec column = column_of(square) + heading.dx
+  spec row = row_of(square) + heading.dy
+  claim (result is not none) == (0 <= column < columns and 0 <= row < rows)
+  claim if result is some(next) { column_of(next) == column and row_of(next) == row }
+
   match heading {
     :north if row_of(square) > 0 => square - columns
     :east if column_of(square) < columns - 1 => square + 1
@@ -57,6 +62,12 @@ pub fn edge_beside(square: Square, heading: Heading) -> Edge {
     :west => level_edge_count + square + row_of(square)
     :east => level_edge_count + square + row_of(square) + 1
   }
+}
+
+// A barrier stands between two neighbors, and is in nobody else's way.
+pub proof fn only_neighbors_share_an_edge(a: Square, from_a: Heading, b: Square, from_b: Heading) {
+  claim (edge_beside(a, from_a) == edge_beside(b, from_b))
+    == ((a == b and from_a == from_b) or (neighbor(a, from_a) == b and neighbor(b, from_b) == a))
 }
 
 // Returns none unless the corners are next to each other, and both on the map.

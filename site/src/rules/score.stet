@@ -57,10 +57,11 @@ pub data HerdPoints { settled: Int = 0, snug: Int = 0, walk: Int = 0, fox_proof:
 pub fn HerdPoints.total(self) -> Int { @settled + @snug + @walk + @fox_proof }
 
 pub fn HerdScore.points(self) -> HerdPoints {
-  claim if not @pasture.is_settled() { result.total() == 0 }
+  claim if not @pasture.is_settled() { result == HerdPoints {} }
+  claim if @pasture.is_settled() { result.settled == Int(@herd.count) * points_per_alpaca }
 
   // However roomy the pasture or long the walk, neither takes away what settling earned.
-  claim if @pasture.is_settled() { result.total() >= Int(@herd.count) * points_per_alpaca }
+  claim result.snug >= 0 and result.walk >= 0 and result.fox_proof >= 0
 
   if not @pasture.is_settled() { return HerdPoints {} }
   spare_tufts = @pasture.tufts - @pasture.mouths
