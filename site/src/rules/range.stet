@@ -63,6 +63,8 @@ pub fn range_of(land: Land, species: Species, home: Square) -> Range {
     invariant distance >= 0 and is_measured(land, species, home, range, distance)
 
     wider = range.widened(land, species, distance + 1)
+
+    // Widening looks from the outside in, which finds the same squares since no door is one-way.
     proof steps_reverse(land, species)
     prove is_measured(land, species, home, wider, distance + 1)
     if wider == range {
@@ -105,12 +107,6 @@ pub fn rooms_of(land: Land, species: Species) -> List<Range> {
 
   var rooms = List<Range>()
   for square in 0..square_count {
-    invariant every done in 0..square {
-      land.ground[done] == :crag or rooms.any(room => room.has(done))
-    }
-
-    invariant every room in rooms { is_room(land, species, room) }
-
     if land.ground[square] != :crag and not rooms.any(room => room.has(square)) {
       room = range_of(land, species, square)
       proof range_is_room(land, species, square, room)

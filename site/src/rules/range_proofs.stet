@@ -21,13 +21,6 @@ proof fn steps_reverse(land: Land, species: Species) {
       if can_step(land, species, a, b) { can_step(land, species, b, a) }
     }
   }
-
-  prove every a: Square {
-    every b: Square {
-      (land.step(species, a, :north) == b) == (land.step(species, b, :south) == a)
-        and (land.step(species, a, :east) == b) == (land.step(species, b, :west) == a)
-    }
-  }
 }
 
 proof fn walk_reaches(land: Land, species: Species, from: Square, steps: Steps) {
@@ -62,14 +55,6 @@ proof fn search_is_complete(land: Land, species: Species, home: Square, distance
   prove every steps: Steps { gains_nothing(land, species, home, distance, steps.count) } by {
     stays_put(land, species, home, distance, steps.count)
   }
-
-  walk_reaches(land, species, home, Steps { count: distance })
-}
-
-proof fn reaches_home(land: Land, species: Species, home: Square) {
-  claim can_reach(land, species, home, home)
-
-  walk_reaches(land, species, home, Steps { count: 0 })
 }
 
 proof fn reach_extends(land: Land, species: Species, from: Square) {
@@ -104,7 +89,6 @@ proof fn walk_joins(land: Land, species: Species, from: Square, a: Square, steps
 
   if steps > 0 { walk_joins(land, species, from, a, steps - 1) }
   reach_extends(land, species, from)
-  steps_reverse(land, species)
 }
 
 proof fn reach_joins(land: Land, species: Species, from: Square, a: Square) {
@@ -147,13 +131,11 @@ proof fn range_is_room(land: Land, species: Species, home: Square, range: Range)
   require every square: Square { range.has(square) == can_reach(land, species, home, square) }
   claim range.has(home) and is_room(land, species, range)
 
-  reaches_home(land, species, home)
   prove every from: Square {
     if range.has(from) {
       every to: Square { range.has(to) == can_reach(land, species, from, to) }
     }
   } by {
-    reaches_home(land, species, from)
     overlapping_ranges_match(land, species, home, from, from)
   }
 }
