@@ -67,3 +67,10 @@ test "a finger drags the piece into place, and a button lays it" {
   tab.tap(css("#map"))
   expect tab.is_visible("5 left") and not tab.is_disabled("Lay it here")
 }
+
+test "the held piece is shown turned in the hand" {
+  tab = open_tab("/")
+  hold(tab, 3, turns: 1)
+  expect tab.attribute(css(".slot[aria-pressed=true] svg > g:first-of-type"), "transform")
+    == "translate(0 -72) rotate(90)"
+}

@@ -55,7 +55,7 @@ test "running out of pieces with a herd loose wins nothing" {
     and not tab.is_visible("On to Vicuña Pass")
 }
 
-test "a shuffled deal is new, and stays the same through a reload" {
+test "a shuffled deal is new, and stays the same through a reload or starting over" {
   tab = open_tab("/")
   as_written = tab.texts(css(".slot"))
   for _ in 0..6 { tab.click("Discard") }
@@ -63,5 +63,10 @@ test "a shuffled deal is new, and stays the same through a reload" {
   shuffled = tab.texts(css(".slot"))
   expect shuffled != as_written and tab.is_visible("6 left")
   tab.reload()
+  expect tab.texts(css(".slot")) == shuffled
+
+  tab.click("Discard")
+  tab.click("Start over")
+  tab.click("Take it down")
   expect tab.texts(css(".slot")) == shuffled
 }

@@ -26,6 +26,10 @@ test "one pen is a room to the alpacas, a hole to the vicuñas and no bar to the
 
   tab.click("Vicuña")
   expect squares_in(tab, ".room") == 63 and path_of(tab, ".shut") == pen
+
+  // The nearer pool is in the pen, so their track goes to the far one.
+  expect path_of(tab, ".track").starts_with("M204 212")
+    and path_of(tab, ".track").ends_with("L708 212")
   expect tab.count(css(".door")) == 0
 
   tab.click("Herder")
@@ -66,4 +70,10 @@ test "a stile that leads nowhere isn't marked as a door" {
   expect tab.count(css(".door")) == 1
   aim(tab, 10.5, 3.5)
   expect tab.count(css(".door")) == 0
+}
+
+test "a loose herd's range is outlined at the crags, and left open at the rim" {
+  tab = open_tab("/")
+  tab.click("Alpaca")
+  expect path_of(tab, ".bounds").bytes.count(byte => byte == 'M') == 4 + 4 + 2 + 3
 }

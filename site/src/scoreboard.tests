@@ -33,6 +33,7 @@ test "a closed pen settles the herd, and each part of the score is shown" {
   lay(tab, 5.5, 2.5)
   expect tab.texts(css(".points")) == ["39", "69"]
   expect tab.count(css(".scoreboard .star.earned")) == 2
+  expect tab.texts(css(".goal")) == ["Reach 113 points for a third star."]
 }
 
 test "cutting off the spare tuft makes the pasture snug" {
