@@ -14,7 +14,10 @@
 body {
   min-height: 100dvh;
   background:
-    repeating-linear-gradient(90deg, #a8323e 0 44px, #f0b53c 0 50px, #23766f 0 68px, #fffaf0 0 72px, #d6336c 0 92px, #3d2f6b 0 100px, #f0b53c 0 104px) top / 100% 6px no-repeat,
+    repeating-linear-gradient(
+      90deg, #a8323e 0 44px, #f0b53c 0 50px, #23766f 0 68px, #fffaf0 0 72px,
+      #d6336c 0 92px, #3d2f6b 0 100px, #f0b53c 0 104px
+    ) top / 100% 6px no-repeat,
     #f6edd9;
 }
 

@@ -1,10 +1,24 @@
-.board { position: relative; overflow: hidden; border-radius: 14px; box-shadow: 0 2px 10px #3b241240 }
+.board {
+  position: relative;
+  overflow: hidden;
+  border-radius: 14px;
+  box-shadow: 0 2px 10px #3b241240;
+}
 
 /* The land's own colors fade under a lens, so that the tint reads clearly. */
 .board :global(.terrain) { transition: filter 0.35s }
 .through-lens :global(.terrain) { filter: saturate(0.6) brightness(1.06) }
 
-#map { position: absolute; inset: 0; width: 100%; cursor: crosshair; user-select: none; touch-action: pinch-zoom; border-radius: inherit; outline-offset: -3px }
+#map {
+  position: absolute;
+  inset: 0;
+  width: 100%;
+  cursor: crosshair;
+  user-select: none;
+  touch-action: pinch-zoom;
+  border-radius: inherit;
+  outline-offset: -3px;
+}
 
 #map:focus:not(:focus-visible) { outline: none }
 
@@ -24,7 +38,10 @@
 .dusk::after { opacity: 1 }
 .dusk #map { cursor: default; touch-action: auto }
 
-.held { filter: drop-shadow(0 0 2px #fff) drop-shadow(0 0 2px #fff) drop-shadow(0 7px 3px #3b241266); translate: 0 -3px }
+.held {
+  filter: drop-shadow(0 0 2px #fff) drop-shadow(0 0 2px #fff) drop-shadow(0 7px 3px #3b241266);
+  translate: 0 -3px;
+}
 
 .held.refused { filter: grayscale(1) drop-shadow(0 0 2px #e11) drop-shadow(0 0 3px #e11) }
 #map:has(.refused) { cursor: not-allowed }

@@ -20,5 +20,13 @@
 .tools button { padding-inline: 0.3rem }
 
 .pile { display: flex; align-items: center; gap: 0.5rem; font-size: 0.8rem }
-.pile ol { display: flex; gap: 3px; margin: 0; padding: 0; list-style: none; overflow-x: auto; scrollbar-width: thin }
+.pile ol {
+  display: flex;
+  gap: 3px;
+  margin: 0;
+  padding: 0;
+  list-style: none;
+  overflow-x: auto;
+  scrollbar-width: thin;
+}
 .pile li { flex: none; width: 2.5rem; margin: 0; border-radius: 6px; background: #f6edd9 }

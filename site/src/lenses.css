@@ -1,4 +1,12 @@
-.lenses { display: flex; gap: 0.35rem; width: auto; padding: 0; border: 0; box-shadow: none; overflow: visible }
+.lenses {
+  display: flex;
+  gap: 0.35rem;
+  width: auto;
+  padding: 0;
+  border: 0;
+  box-shadow: none;
+  overflow: visible;
+}
 
 .lenses :global([role="tab"]) {
   flex: 1;
@@ -15,9 +23,18 @@
   color: var(--foreground);
 }
 .lenses :global([role="tab"]:hover) { background: #fff }
-.lenses :global([role="tab"][aria-selected="true"]) { border-color: var(--primary); background: #fff }
+.lenses :global([role="tab"][aria-selected="true"]) {
+  border-color: var(--primary);
+  background: #fff;
+}
 
-.who { display: grid; grid-template-rows: 2rem auto; place-items: center; font-size: 0.75rem; line-height: 1 }
+.who {
+  display: grid;
+  grid-template-rows: 2rem auto;
+  place-items: center;
+  font-size: 0.75rem;
+  line-height: 1;
+}
 .who :global(svg:not(.portrait)) { width: 1.5rem; height: 1.5rem; color: #6b6f9a }
 .plan { flex: 0 1 4.2rem; min-width: 0 }
 

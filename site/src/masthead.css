@@ -1,4 +1,11 @@
-.masthead { display: flex; flex-wrap: wrap; align-items: center; gap: 0.25rem; min-height: 2.25rem; margin-bottom: 0.5rem }
+.masthead {
+  display: flex;
+  flex-wrap: wrap;
+  align-items: center;
+  gap: 0.25rem;
+  min-height: 2.25rem;
+  margin-bottom: 0.5rem;
+}
 h1 { margin: 0 auto 0 0; color: #5a2a1f; font-size: 1.7rem }
 .chooser { border: 1px solid var(--rule); background: var(--paper) }
 

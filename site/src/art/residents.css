@@ -3,7 +3,13 @@
 .herd .stance { --size: 0.72 }
 .herd.settled .stance { --size: 0.86 }
 
-.fold { fill: #ffffff30; stroke: var(--herd); stroke-width: 2; stroke-dasharray: 4 5; stroke-linecap: round }
+.fold {
+  fill: #ffffff30;
+  stroke: var(--herd);
+  stroke-width: 2;
+  stroke-dasharray: 4 5;
+  stroke-linecap: round;
+}
 .pole { stroke: #43291b; stroke-width: 2; stroke-linecap: round }
 .cloth { fill: var(--herd); stroke: #fff; stroke-width: 1.2; stroke-linejoin: round }
 .flag text { fill: #fff; font-size: 16px; font-weight: 700; text-anchor: middle }

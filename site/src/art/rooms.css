@@ -7,7 +7,14 @@
 .partition { stroke: #3d3446; stroke-width: 20; stroke-linecap: round }
 
 .door { fill: #fff; stroke: #2d1b12; stroke-width: 1.3; stroke-linejoin: round }
-.track { fill: none; stroke: #2d1b12; stroke-width: 5; stroke-dasharray: 1 11; stroke-linecap: round; opacity: 0.75 }
+.track {
+  fill: none;
+  stroke: #2d1b12;
+  stroke-width: 5;
+  stroke-dasharray: 1 11;
+  stroke-linecap: round;
+  opacity: 0.75;
+}
 
 @media (prefers-reduced-motion: no-preference) {
   .rooms { animation: dawn 0.35s }

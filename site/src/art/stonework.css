@@ -1,7 +1,13 @@
 .piece-picture { display: block; width: 100% }
 .barrier-picture { width: 3.6rem; flex: none }
 
-.stonework { fill: none; stroke: #463e39; stroke-width: 1.3; stroke-linecap: round; stroke-linejoin: round }
+.stonework {
+  fill: none;
+  stroke: #463e39;
+  stroke-width: 1.3;
+  stroke-linecap: round;
+  stroke-linejoin: round;
+}
 
 .footing { stroke: #3b241238; stroke-width: 19 }
 .shade-0 { fill: #a39d98 }

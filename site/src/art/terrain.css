@@ -18,7 +18,13 @@
 .water { color: #62bcd0 }
 .depths { color: #46a5c4 }
 
-.grid { fill: none; stroke: #5b432030; stroke-dasharray: 2 5; stroke-linecap: round; stroke-width: 1.4 }
+.grid {
+  fill: none;
+  stroke: #5b432030;
+  stroke-dasharray: 2 5;
+  stroke-linecap: round;
+  stroke-width: 1.4;
+}
 .ripples { fill: none; stroke: #e9fbff; stroke-width: 2; stroke-linecap: round }
 .pebbles { fill: #c7ab7b }
 .tuft { fill: #55772f }
