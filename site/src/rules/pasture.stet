@@ -1,8 +1,12 @@
 // When a herd of alpacas settles.
-import ./grid { Heading, Square, neighbor, square_count }
+import ./grid {
+  Heading, Square, column_of, columns, edge_beside, neighbor, row_of, rows, square_count,
+}
 import ./highland { Highland }
 import ./land { Land }
-import ./range { Range, can_reach, overlapping_ranges_match, range_of }
+import ./range {
+  Range, can_reach, overlapping_ranges_match, range_of, reach_avoids_crags, reach_extends,
+}
 
 // What a herd has within its range. Herds that can reach each other share their grass, so `mouths`
 // counts the alpacas in all of them.
@@ -16,6 +20,7 @@ pub fn pasture_at(highland: Highland, fold: Square) -> Pasture {
     == (not can_stray(highland.land, fold)
       and can_find_water(highland.land, fold)
       and tufts_in_reach(highland.land, fold) >= alpacas_in_reach(highland, fold))
+  claim result.is_enclosed == not can_stray(highland.land, fold)
   claim result.tufts == tufts_in_reach(highland.land, fold)
   claim result.mouths == alpacas_in_reach(highland, fold)
 
@@ -37,6 +42,8 @@ pub fn pasture_at(highland: Highland, fold: Square) -> Pasture {
 
 // The mountainside goes on beyond the map, so an alpaca can wander off wherever the rim is open.
 pub fn leads_off_map(land: Land, square: Square) -> Bool {
+  claim result == has_way_out(land, square)
+
   Heading.all.any(
     heading => neighbor(square, heading) is none and land.is_open(:alpaca, square, heading)
   )
@@ -56,8 +63,21 @@ fn tufts_in(land: Land, range: Range) -> Int {
 
 pub spec fn can_stray(land: Land, fold: Square) -> Bool {
   any square: Square {
-    can_reach(land, :alpaca, fold, square) and leads_off_map(land, square)
+    can_reach(land, :alpaca, fold, square) and has_way_out(land, square)
   }
+}
+
+// This spells out the rim and the gate, and doesn't ask `neighbor` or `is_open` as the code does,
+// so that one slip can't change both.
+pub spec fn has_way_out(land: Land, square: Square) -> Bool {
+  (row_of(square) == 0 and is_bare_or_gated(land, square, :north))
+    or (column_of(square) == columns - 1 and is_bare_or_gated(land, square, :east))
+    or (row_of(square) == rows - 1 and is_bare_or_gated(land, square, :south))
+    or (column_of(square) == 0 and is_bare_or_gated(land, square, :west))
+}
+
+spec fn is_bare_or_gated(land: Land, square: Square, side: Heading) -> Bool {
+  land.barriers[edge_beside(square, side)] is none | some(:gate)
 }
 
 pub spec fn can_find_water(land: Land, fold: Square) -> Bool {
@@ -82,6 +102,30 @@ pub spec fn alpacas_in_reach(highland: Highland, fold: Square) -> Int {
       0
     }
   )
+}
+
+// A settled herd can't lose an alpaca. Wherever one stands, a bare edge or a gate beside it leads
+// only to a crag or to more of the pasture, and never off the map.
+pub proof fn no_settled_alpaca_gets_out(
+  highland: Highland,
+  fold: Square,
+  square: Square,
+  side: Heading,
+) {
+  spec pasture = pasture_at(highland, fold)
+
+  require pasture.is_settled() and pasture.range.has(square)
+  require is_bare_or_gated(highland.land, square, side)
+
+  claim neighbor(square, side) is some(next)
+    and (highland.land.ground[next] == :crag or pasture.range.has(next))
+
+  reach_avoids_crags(highland.land, :alpaca, fold)
+  reach_extends(highland.land, :alpaca, fold)
+  prove highland.land.ground[square] != :crag
+  prove if neighbor(square, side) is some(next) and highland.land.ground[next] != :crag {
+    highland.land.step(:alpaca, square, side) == next
+  }
 }
 
 // A settled herd can't be starved by its neighbors, since there's a tuft for every alpaca that can

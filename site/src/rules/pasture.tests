@@ -1,3 +1,4 @@
+import ./creatures { Barrier }
 import ./grid { square_at }
 import ./helpers { ring, section }
 import ./land { Section }
@@ -49,4 +50,14 @@ test "crags serve as walls, but the rim of the map doesn't" {
   rim = [section(0, 0, :west, :wall), section(0, 0, :north, :wall), section(1, 0, :north, :ditch)]
   expect not pasture(0, 0, rim[..2]).is_settled()
   expect pasture(0, 0, rim).is_settled()
+}
+
+test "on each side of the map, a gate in the rim lets a herd out, and no other barrier does" {
+  (column, row, side) =
+    each((5, 0, Heading.north), (10, 3, Heading.east), (5, 6, Heading.south), (0, 3, Heading.west))
+  door = section(column, row, side, each(Barrier.all))
+  rest_of_rim = ring((0, 0), (10, 6)).filter(wall => wall.edge != door.edge)
+
+  expect not pasture(3, 2, rest_of_rim).is_settled()
+  expect pasture(3, 2, rest_of_rim + [door]).is_settled() == (door.barrier != :gate)
 }

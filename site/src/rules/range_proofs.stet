@@ -57,7 +57,7 @@ proof fn search_is_complete(land: Land, species: Species, home: Square, distance
   }
 }
 
-proof fn reach_extends(land: Land, species: Species, from: Square) {
+pub proof fn reach_extends(land: Land, species: Species, from: Square) {
   claim every a: Square {
     every b: Square {
       if can_reach(land, species, from, a) and can_step(land, species, a, b) {
@@ -76,6 +76,35 @@ proof fn reach_extends(land: Land, species: Species, from: Square) {
     }
   } by {
     walk_reaches(land, species, from, Steps { count: steps.count + 1 })
+  }
+}
+
+proof fn walk_avoids_crags(land: Land, species: Species, from: Square, steps: Int) {
+  claim every to: Square {
+    if can_walk(land, species, from, to, steps) and to != from {
+      land.ground[from] != :crag and land.ground[to] != :crag
+    }
+  }
+
+  if steps > 0 { walk_avoids_crags(land, species, from, steps - 1) }
+}
+
+// Nobody walks onto a crag, or off one.
+pub proof fn reach_avoids_crags(land: Land, species: Species, from: Square) {
+  claim every to: Square {
+    if can_reach(land, species, from, to) and to != from {
+      land.ground[from] != :crag and land.ground[to] != :crag
+    }
+  }
+
+  prove every steps: Steps {
+    every to: Square {
+      if can_walk(land, species, from, to, steps.count) and to != from {
+        land.ground[from] != :crag and land.ground[to] != :crag
+      }
+    }
+  } by {
+    walk_avoids_crags(land, species, from, steps.count)
   }
 }
 
