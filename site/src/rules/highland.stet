@@ -2,7 +2,7 @@
 import ./creatures { Species }
 import ./grid { Square }
 import ./land { Land, Section }
-import ./range { Range, can_reach, range_of, route }
+import ./range { Range, can_reach, can_walk, is_shortest, is_shortest_route, range_of, route }
 
 // A herd, a wild family or a herder. `count` is how many of them there are.
 pub data Resident { species: Species, key home: Square, count: u8 = 1 }
@@ -22,6 +22,24 @@ pub spec fn can_drink(land: Land, resident: Resident) -> Bool {
 
 pub spec fn everyone_can_drink(land: Land, residents: [Resident]) -> Bool {
   every resident in residents { can_drink(land, resident) }
+}
+
+// Whether anyone of this species can get to this square.
+pub spec fn is_roamed_by(highland: Highland, species: Species, square: Square) -> Bool {
+  any resident in highland.residents {
+    resident.species == species and can_reach(highland.land, species, resident.home, square)
+  }
+}
+
+// Some herder can get to this square in this many steps, and none can in fewer.
+pub spec fn is_herders_walk(highland: Highland, square: Square, steps: Int) -> Bool {
+  is_herder_within(highland, square, steps) and not is_herder_within(highland, square, steps - 1)
+}
+
+spec fn is_herder_within(highland: Highland, square: Square, steps: Int) -> Bool {
+  any herder in highland.residents {
+    herder.species == :herder and can_walk(highland.land, :herder, herder.home, square, steps)
+  }
 }
 
 pub fn Highland.new(take land: Land, take residents: List<Resident>) -> Highland {
@@ -55,6 +73,17 @@ pub fn Resident.has_water(self, land: Land) -> Bool {
 }
 
 pub fn Highland.route_to_water(self, resident: Resident) -> List<Square> {
+  claim result.last() is some(pool)
+    and @land.ground[pool] == :water
+    and is_shortest_route(@land, resident.species, resident.home, pool, result)
+
+  // No pool is nearer.
+  claim every pool: Square {
+    if @land.ground[pool] == :water {
+      not can_walk(@land, resident.species, resident.home, pool, result.size - 2)
+    }
+  }
+
   range = resident.range(@land)
   pools = range.squares().filter(square => @land.ground[square] == :water)
   nearest = pools.min_by(square => range.steps[square] else panic("the pool is in range"))
@@ -64,6 +93,14 @@ pub fn Highland.route_to_water(self, resident: Resident) -> List<Square> {
 
 // The way that the nearest herder takes to this square, or none if no herder can get there.
 pub fn Highland.walk_to(self, square: Square) -> List<Square>? {
+  claim if result is some(squares) {
+    is_herders_walk(self, square, squares.size - 1) and any herder in @residents {
+      herder.species == :herder and is_shortest_route(@land, :herder, herder.home, square, squares)
+    }
+  } else {
+    not is_roamed_by(self, :herder, square)
+  }
+
   walks = @residents_of(:herder).filter_map(herder => route(@land, :herder, herder.home, square))
   walks.min_by(walk => walk.size)
 }

@@ -42,6 +42,23 @@ test "the route to water leads to the nearest pool" {
   expect highland.route_to_water(highland.residents[4]).last() == square_at(9, 5)
 }
 
+test "the herder with the shorter walk goes, even if the other lives nearer" {
+  highland = read_sketch("""
+    .H. . . . . .H. . . .
+    . . . . . . . . . . .
+    . . . . . . . . . . .
+    . . . . . . . . . . .
+    . . . . . . . . . . .
+    . . . . . . . . . . .
+    . . . . . . . . . . ~
+    """)
+  fold = square_at(4, 0)
+  expect highland.walk_to(fold) == [6, 5, 4].map(column => square_at(column, 0))
+
+  walled = highland.with_sections([section(4, 0, :east, :wall), section(4, 1, :east, :wall)])
+  expect walled.walk_to(fold) == [0, 1, 2, 3, 4].map(column => square_at(column, 0))
+}
+
 fn who_goes_thirsty(sections: [Section]) -> List<Resident> {
   _ = neighbors().with_sections(sections) catch thirsty { return thirsty.residents }
   []

@@ -126,13 +126,39 @@ pub spec fn is_room(land: Land, species: Species, room: Range) -> Bool {
   }
 }
 
+// Each of these squares is one step on from the last.
+pub spec fn is_path(land: Land, species: Species, squares: [Square]) -> Bool {
+  every i in 1..squares.size { can_step(land, species, squares[i - 1], squares[i]) }
+}
+
+pub spec fn is_shortest_route(
+  land: Land,
+  species: Species,
+  from: Square,
+  to: Square,
+  squares: [Square],
+) -> Bool {
+  squares.first() == from
+    and squares.last() == to
+    and is_path(land, species, squares)
+    and is_shortest(land, species, from, to, squares.size - 1)
+}
+
 // A shortest way from one square to another, including both.
 pub fn route(land: Land, species: Species, from: Square, to: Square) -> List<Square>? {
+  claim (result is not none) == can_reach(land, species, from, to)
+  claim if result is some(squares) { is_shortest_route(land, species, from, to, squares) }
+
+  // The search spreads out from the goal, which gives the same distances as walking toward it.
+  proof walks_reverse(land, species, from, to)
   around_goal = range_of(land, species, to)
   length = try around_goal.steps[from]
   var here = from
   var squares: List<Square> = [from]
   for left in reverse 0..length {
+    invariant around_goal.steps[here] == left and squares.size == length - left + 1
+    invariant squares.first() == from and squares.last() == here and is_path(land, species, squares)
+
     nearby = Heading.all.filter_map(heading => land.step(species, here, heading))
     here = nearby.first_where(next => around_goal.steps[next] == left)
       else panic("some neighbor is nearer the goal")

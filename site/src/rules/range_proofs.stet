@@ -168,3 +168,74 @@ proof fn range_is_room(land: Land, species: Species, home: Square, range: Range)
     overlapping_ranges_match(land, species, home, from, from)
   }
 }
+
+// `can_walk` adds steps at the end of a walk, and one can be added at its start as well.
+proof fn walk_starts_earlier(
+  land: Land,
+  species: Species,
+  first: Square,
+  second: Square,
+  steps: Int,
+) {
+  require can_step(land, species, first, second)
+  claim every to: Square {
+    if can_walk(land, species, second, to, steps) { can_walk(land, species, first, to, steps + 1) }
+  }
+
+  if steps > 0 { walk_starts_earlier(land, species, first, second, steps - 1) }
+  prove can_walk(land, species, first, first, 0)
+}
+
+proof fn walk_reverses(land: Land, species: Species, from: Square, steps: Int) {
+  claim every to: Square {
+    if can_walk(land, species, from, to, steps) { can_walk(land, species, to, from, steps) }
+  }
+
+  if steps > 0 {
+    walk_reverses(land, species, from, steps - 1)
+    steps_reverse(land, species)
+    prove every to: Square {
+      every before: Square {
+        if can_step(land, species, to, before)
+            and can_walk(land, species, before, from, steps - 1) {
+          can_walk(land, species, to, from, steps)
+        }
+      }
+    } by {
+      walk_starts_earlier(land, species, to, before, steps - 1)
+    }
+  }
+}
+
+// It's just as far there as it is back.
+proof fn walks_reverse(land: Land, species: Species, a: Square, b: Square) {
+  claim can_reach(land, species, a, b) == can_reach(land, species, b, a)
+  claim every steps: Int {
+    is_shortest(land, species, a, b, steps) == is_shortest(land, species, b, a, steps)
+  }
+
+  reach_joins(land, species, a, b)
+  reach_joins(land, species, b, a)
+  prove every steps: Int {
+    is_shortest(land, species, a, b, steps) == is_shortest(land, species, b, a, steps)
+  } by {
+    walk_reverses(land, species, a, steps)
+    walk_reverses(land, species, b, steps)
+    walk_reverses(land, species, a, steps - 1)
+    walk_reverses(land, species, b, steps - 1)
+  }
+}
+
+proof fn spare_steps_do_no_harm(
+  land: Land,
+  species: Species,
+  from: Square,
+  to: Square,
+  few: Int,
+  many: Int,
+) {
+  about can_walk(land, species, from, to, few), is_shortest(land, species, from, to, many)
+  claim if can_walk(land, species, from, to, few) and few < many {
+    can_walk(land, species, from, to, many - 1)
+  }
+}
