@@ -64,7 +64,13 @@ pub fn Highland.residents_of(self, species: Species) -> List<Resident> {
   @residents.filter(resident => resident.species == species)
 }
 
-pub fn Resident.range(self, land: Land) -> Range { range_of(land, @species, @home) }
+pub fn Resident.range(self, land: Land) -> Range {
+  claim every square: Square {
+    result.has(square) == can_reach(land, @species, @home, square)
+  }
+
+  range_of(land, @species, @home)
+}
 
 pub fn Resident.has_water(self, land: Land) -> Bool {
   claim result == can_drink(land, self)

@@ -16,13 +16,13 @@ pub fn Pasture.is_settled(self) -> Bool { @is_enclosed and @has_water and @tufts
 
 // The pasture of the herd whose fold is on this square.
 pub fn pasture_at(highland: Highland, fold: Square) -> Pasture {
-  claim result.is_settled()
-    == (not can_stray(highland.land, fold)
-      and can_find_water(highland.land, fold)
-      and tufts_in_reach(highland.land, fold) >= alpacas_in_reach(highland, fold))
+  claim result.is_settled() == should_settle(highland, fold)
   claim result.is_enclosed == not can_stray(highland.land, fold)
   claim result.tufts == tufts_in_reach(highland.land, fold)
   claim result.mouths == alpacas_in_reach(highland, fold)
+  claim every square: Square {
+    result.range.has(square) == can_reach(highland.land, :alpaca, fold, square)
+  }
 
   land = highland.land
   range = range_of(land, :alpaca, fold)
@@ -59,6 +59,12 @@ fn tufts_in(land: Land, range: Range) -> Int {
   }
 
   tufts
+}
+
+pub spec fn should_settle(highland: Highland, fold: Square) -> Bool {
+  not can_stray(highland.land, fold)
+    and can_find_water(highland.land, fold)
+    and tufts_in_reach(highland.land, fold) >= alpacas_in_reach(highland, fold)
 }
 
 pub spec fn can_stray(land: Land, fold: Square) -> Bool {

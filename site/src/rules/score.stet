@@ -1,7 +1,8 @@
 // Points come from snug pastures, short walks and unbroken wild ranges.
 import ./creatures { Species }
-import ./highland { Highland, Resident }
-import ./pasture { Pasture, pasture_at }
+import ./grid { Square }
+import ./highland { Highland, Resident, is_herders_walk, is_roamed_by }
+import ./pasture { Pasture, pasture_at, should_settle }
 
 pub const points_per_alpaca = 5
 pub const most_snug_points = 10
@@ -26,7 +27,35 @@ pub table squares_per_point(species: Species) -> Int? {
 }
 
 pub fn score_of(highland: Highland) -> Score {
+  // Every herd is judged once, and in the order that the page gives out their tassels.
+  spec flocks = highland.residents.filter(resident => resident.species == :alpaca)
+  claim result.herds.map(judged => judged.herd) == flocks
+  claim every judged in result.herds { judged.pasture == pasture_at(highland, judged.herd.home) }
+  claim every judged in result.herds {
+    judged.pasture.is_settled() == should_settle(highland, judged.herd.home)
+  }
+
+  claim result.is_every_herd_settled() == should_all_settle(highland)
+
+  claim every judged in result.herds {
+    if judged.walk is some(steps) {
+      is_herders_walk(highland, judged.herd.home, steps)
+    } else {
+      not is_roamed_by(highland, :herder, judged.herd.home)
+    }
+  }
+
+  spec has_fox = any resident in highland.residents { resident.species == :fox }
+  claim every judged in result.herds {
+    judged.is_fox_proof == (has_fox and not is_roamed_by(highland, :fox, judged.herd.home))
+  }
+
   foxes = highland.residents_of(:fox).map(fox => fox.range(highland.land))
+  prove foxes.is_empty() == not has_fox
+  prove every square: Square {
+    foxes.any(range => range.has(square)) == is_roamed_by(highland, :fox, square)
+  }
+
   herds = highland.residents_of(:alpaca).map(herd => HerdScore {
     herd,
     pasture: pasture_at(highland, herd.home),
@@ -36,6 +65,12 @@ pub fn score_of(highland: Highland) -> Score {
   })
 
   Score { herds, wild: Species.all.filter_map(species => wild_score(highland, species)) }
+}
+
+pub spec fn should_all_settle(highland: Highland) -> Bool {
+  every resident in highland.residents {
+    if resident.species == :alpaca { should_settle(highland, resident.home) }
+  }
 }
 
 fn wild_score(highland: Highland, species: Species) -> WildScore? {

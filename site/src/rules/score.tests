@@ -38,6 +38,10 @@ test "a creep hole gives the pen back to the viscachas, and keeps the fox out" {
   expect score(pen() + [section(4, 2, :east, :creep_hole)]).total() == 33 + 72 + 38
 }
 
+test "a low gap gives the pen back to the viscachas, and lets the fox in" {
+  expect score(pen() + [section(4, 2, :east, :low_gap)]).total() == 25 + 72 + 38
+}
+
 test "each spare tuft costs two points" {
   expect score(ring((2, 2), (4, 3))).herds[0].points().snug == 6
 }
