@@ -2,7 +2,9 @@
 import ./creatures { Species }
 import ./grid { Square }
 import ./land { Land, Section }
-import ./range { Range, can_reach, can_walk, is_shortest, is_shortest_route, range_of, route }
+import ./range {
+  Range, can_reach, can_walk, is_room, is_shortest_route, range_of, route, squares_in_reach,
+}
 
 // A herd, a wild family or a herder. `count` is how many of them there are.
 pub data Resident { species: Species, key home: Square, count: u8 = 1 }
@@ -65,6 +67,8 @@ pub fn Highland.residents_of(self, species: Species) -> List<Resident> {
 }
 
 pub fn Resident.range(self, land: Land) -> Range {
+  claim result.has(@home) and is_room(land, @species, result)
+  claim result.size() == squares_in_reach(land, @species, @home)
   claim every square: Square {
     result.has(square) == can_reach(land, @species, @home, square)
   }

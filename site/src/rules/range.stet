@@ -24,6 +24,10 @@ pub spec fn can_reach(land: Land, species: Species, from: Square, to: Square) ->
   any steps: Steps { can_walk(land, species, from, to, steps.count) }
 }
 
+pub spec fn squares_in_reach(land: Land, species: Species, home: Square) -> Int {
+  range_list(0, square_count).count(square => can_reach(land, species, home, square))
+}
+
 pub spec fn is_shortest(
   land: Land,
   species: Species,
@@ -38,7 +42,12 @@ pub spec fn is_shortest(
 pub data Range { steps: [Int?; square_count] = [none; square_count] }
 
 pub fn Range.has(self, square: Square) -> Bool { @steps[square] is not none }
-pub fn Range.size(self) -> Int { @steps.count(steps => steps is not none) }
+
+pub fn Range.size(self) -> Int {
+  claim result == range_list(0, square_count).count(square => @has(square))
+
+  @steps.count(steps => steps is not none)
+}
 
 pub fn Range.squares(self) -> List<Square> {
   claim every square: Square { result.has(square) == @has(square) }
@@ -52,6 +61,7 @@ pub fn Range.squares(self) -> List<Square> {
 }
 
 pub fn range_of(land: Land, species: Species, home: Square) -> Range {
+  claim result.has(home) and is_room(land, species, result)
   claim every square: Square { result.has(square) == can_reach(land, species, home, square) }
   claim every square: Square {
     if result.steps[square] is some(steps) { is_shortest(land, species, home, square, steps) }
@@ -69,6 +79,7 @@ pub fn range_of(land: Land, species: Species, home: Square) -> Range {
     prove is_measured(land, species, home, wider, distance + 1)
     if wider == range {
       proof search_is_complete(land, species, home, distance)
+      proof range_is_room(land, species, home, range)
       return range
     }
 
@@ -108,9 +119,7 @@ pub fn rooms_of(land: Land, species: Species) -> List<Range> {
   var rooms = List<Range>()
   for square in 0..square_count {
     if land.ground[square] != :crag and not rooms.any(room => room.has(square)) {
-      room = range_of(land, species, square)
-      proof range_is_room(land, species, square, room)
-      rooms.push(room)
+      rooms.push(range_of(land, species, square))
     }
   }
 

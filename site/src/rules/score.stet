@@ -3,6 +3,7 @@ import ./creatures { Species }
 import ./grid { Square }
 import ./highland { Highland, Resident, is_herders_walk, is_roamed_by }
 import ./pasture { Pasture, pasture_at, should_settle }
+import ./range { can_reach, is_room, squares_in_reach }
 
 pub const points_per_alpaca = 5
 pub const most_snug_points = 10
@@ -45,10 +46,18 @@ pub fn score_of(highland: Highland) -> Score {
     }
   }
 
-  spec has_fox = any resident in highland.residents { resident.species == :fox }
+  spec has_fox = lives_here(highland, :fox)
   claim every judged in result.herds {
     judged.is_fox_proof == (has_fox and not is_roamed_by(highland, :fox, judged.herd.home))
   }
+
+  // The vicuñas and the viscachas are each scored once if they live here, and nobody else is.
+  claim every species: Species {
+    result.wild.count(wild => wild.species == species)
+      == Int(species is :vicuna | :viscacha and lives_here(highland, species))
+  }
+
+  claim every wild in result.wild { is_true_to_the_land(highland, wild) }
 
   foxes = highland.residents_of(:fox).map(fox => fox.range(highland.land))
   prove foxes.is_empty() == not has_fox
@@ -73,12 +82,41 @@ pub spec fn should_all_settle(highland: Highland) -> Bool {
   }
 }
 
+spec fn lives_here(highland: Highland, species: Species) -> Bool {
+  any resident in highland.residents { resident.species == species }
+}
+
+// The range is the smallest that any family has, and they're parted if any two can't meet.
+spec fn is_true_to_the_land(highland: Highland, wild: WildScore) -> Bool {
+  (land, species) = (highland.land, wild.species)
+  families = highland.residents.filter(resident => resident.species == species)
+  can_all_meet = every a in families {
+    every b in families { can_reach(land, species, a.home, b.home) }
+  }
+
+  wild.is_parted != can_all_meet
+    and (any family in families { squares_in_reach(land, species, family.home) == wild.squares })
+    and (every family in families { squares_in_reach(land, species, family.home) >= wild.squares })
+}
+
 fn wild_score(highland: Highland, species: Species) -> WildScore? {
+  claim (result is not none) == (species is :vicuna | :viscacha and lives_here(highland, species))
+  claim if result is some(wild) {
+    wild.species == species and is_true_to_the_land(highland, wild)
+  }
+
   if squares_per_point(species) is none { return none }
 
   families = highland.residents_of(species)
   ranges = families.map(family => family.range(highland.land))
   smallest = try ranges.min_by(range => range.size())
+  prove every i, family in families {
+    ranges[i].size() == squares_in_reach(highland.land, species, family.home)
+  }
+
+  // Two families that can each reach a third can reach each other.
+  prove is_room(highland.land, species, smallest)
+  prove any family in families { smallest.has(family.home) }
   WildScore {
     species,
     squares: smallest.size(),
