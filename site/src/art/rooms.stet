@@ -1,10 +1,10 @@
 // The land as one species experiences it: its rooms, its doors and its paths.
 import ../rules/creatures { Species, can_pass }
 import ../rules/grid { Edge, Heading, Square, columns, edge_beside, neighbor, rows }
-import ../rules/highland { Highland }
+import ../rules/highland { Highland, is_roamed_by }
 import ../rules/land { Land }
 import ../rules/pasture { leads_off_map }
-import ../rules/range { Range, rooms_of }
+import ../rules/range { Range, is_room, reach_reverses, rooms_of }
 import ./geometry {
   area_of, edge_points, laid_between, line_through, margin, middle_of, sky_height, square_size,
 }
@@ -25,11 +25,30 @@ table tint(species: Species, is_second: Bool) -> Literal {
 data Room { squares: List<Square>, color: Literal? }
 
 fn rooms(highland: Highland, species: Species) -> List<Room> {
+  claim every square: Square {
+    result.count(room => room.squares.has(square)) == Int(highland.land.ground[square] != :crag)
+  }
+
+  // A square is tinted exactly when someone of this species can get to it.
+  claim every room in result {
+    every square in room.squares {
+      (room.color is not none) == is_roamed_by(highland, species, square)
+    }
+  }
+
   rooms_of(highland.land, species)
     .map(range => Room { squares: range.squares(), color: color_of(range, highland, species) })
 }
 
 fn color_of(range: Range, highland: Highland, species: Species) -> Literal? {
+  proved require is_room(highland.land, species, range)
+  claim every square: Square {
+    if range.has(square) {
+      (result is not none) == is_roamed_by(highland, species, square)
+    }
+  }
+
+  proof reach_reverses(highland.land, species)
   occupant = try highland.residents_of(species).find_where(resident => range.has(resident.home))
   is_pen =
     species == :alpaca and not range.squares().any(square => leads_off_map(highland.land, square))

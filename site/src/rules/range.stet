@@ -110,15 +110,27 @@ fn Range.borders(self, land: Land, species: Species, square: Square) -> Bool {
 
 // The landscape as one species knows it: the ranges that it's cut into.
 pub fn rooms_of(land: Land, species: Species) -> List<Range> {
+  // A crag is in no room, and every other square is in just one.
   claim every square: Square {
-    land.ground[square] == :crag or result.any(room => room.has(square))
+    result.count(room => room.has(square)) == Int(land.ground[square] != :crag)
   }
 
   claim every room in result { is_room(land, species, room) }
 
   var rooms = List<Range>()
   for square in 0..square_count {
+    invariant every room in rooms { is_room(land, species, room) }
+    invariant every other: Square {
+      rooms.count(room => room.has(other)) <= Int(land.ground[other] != :crag)
+    }
+
+    invariant every other in 0..square {
+      land.ground[other] == :crag or rooms.any(room => room.has(other))
+    }
+
     if land.ground[square] != :crag and not rooms.any(room => room.has(square)) {
+      proof reach_avoids_crags(land, species, square)
+      proof reach_reverses(land, species)
       rooms.push(range_of(land, species, square))
     }
   }

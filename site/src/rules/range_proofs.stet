@@ -138,6 +138,17 @@ proof fn reach_joins(land: Land, species: Species, from: Square, a: Square) {
   }
 }
 
+pub proof fn reach_reverses(land: Land, species: Species) {
+  claim every a: Square {
+    every b: Square {
+      can_reach(land, species, a, b) == can_reach(land, species, b, a)
+    }
+  } by {
+    reach_joins(land, species, a, b)
+    reach_joins(land, species, b, a)
+  }
+}
+
 // Two creatures of one species whose ranges overlap at all have the same range.
 pub proof fn overlapping_ranges_match(
   land: Land,
