@@ -30,6 +30,14 @@ pub fn Journal.game(self) -> Game {
 }
 
 pub fn Journal.play(edit self, move: Move) {
+  claim if fails { identical(self, old self) }
+  claim if succeeds { @attempt().moves == old @attempt().moves + [move] }
+  claim @attempt().seed == old @attempt().seed
+  claim differs_only_here(self, old self)
+
+  // A best score is never lost or lowered.
+  claim every name, total in old @best { @best.get(name) is some(kept) and kept >= total }
+
   var game = @game()
   game.play(move)
   @attempts.get_or_insert(@hillside.name, Attempt {}).moves.push(move)
@@ -41,7 +49,27 @@ pub fn Journal.play(edit self, move: Move) {
 }
 
 pub fn Journal.undo(edit self) {
+  spec before = old @attempt()
+  claim @attempt().moves == before.moves[..max(0, before.moves.size - 1)]
+  claim @attempt().seed == before.seed and @best == old @best
+  claim differs_only_here(self, old self)
+
   if edit @attempts.get(@hillside.name) is some(attempt) { attempt.moves.pop() }
 }
 
-pub fn Journal.start_over(edit self, seed: u32?) { @attempts[@hillside.name] = Attempt { seed } }
+pub fn Journal.start_over(edit self, seed: u32?) {
+  claim @attempt() == Attempt { seed } and @best == old @best
+  claim differs_only_here(self, old self)
+
+  @attempts[@hillside.name] = Attempt { seed }
+}
+
+// Both are open at the same hillside, and have the same game and best score on each of the others.
+spec fn differs_only_here(a: Journal, b: Journal) -> Bool {
+  a.hillside == b.hillside and every other: Hillside {
+    if other != a.hillside {
+      a.attempts.get(other.name) == b.attempts.get(other.name)
+        and a.best.get(other.name) == b.best.get(other.name)
+    }
+  }
+}

@@ -9,3 +9,10 @@ test "a later piece that loses points doesn't lower the best score" {
   expect score_of(journal.game().highland).total() == 113
   expect journal.best.get("first_fold") == 114
 }
+
+test "a higher total replaces the best score" {
+  var journal = played(:first_fold, "4,2,0 4,4,2,f 4,2,1,f 5,3,2,f")
+  journal.best["first_fold"] = 113
+  journal.play(:finish)
+  expect journal.best.get("first_fold") == 114
+}

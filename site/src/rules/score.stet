@@ -157,6 +157,8 @@ pub fn Score.total(self) -> Int {
 pub fn Score.is_every_herd_settled(self) -> Bool { @herds.all(herd => herd.pasture.is_settled()) }
 
 pub fn Score.stars(self, targets: Targets) -> Int {
+  claim 0 <= result <= 3 and (result > 0) == @is_every_herd_settled()
+
   if @is_every_herd_settled() { targets.stars_for(@total()) } else { 0 }
 }
 

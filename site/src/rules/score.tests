@@ -30,6 +30,15 @@ test "a stile on the near side makes a shorter walk than one on the far side" {
   expect score(pen() + [section(3, 2, :west, :stile)]).herds[0].points().walk == 15 - 10
 }
 
+test "a walk of more than fifteen steps earns nothing, and costs nothing" {
+  detour = [0, 1, 2, 3, 4].map(row => section(4, row, :east, :wall))
+    + [1, 2].map(column => section(column, 3, :south, :wall))
+  herd = score(pen() + detour + [section(3, 2, :west, :stile)]).herds[0]
+
+  // The herder goes three down, eight across to the rim, three up and four back.
+  expect herd.walk == 18 and herd.points().walk == 0
+}
+
 test "a ditch gives the pen back to the vicuñas, and lets the fox in" {
   expect score(pen() + [section(4, 2, :east, :ditch)]).total() == 25 + 76 + 36
 }
