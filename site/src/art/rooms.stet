@@ -138,12 +138,16 @@ pub view Doors(highland: Highland, species: Species) {
 }
 
 // Herders walk to the folds, and everyone else walks to water.
-pub view Tracks(highland: Highland, species: Species) {
-  live routes = if species == :herder {
+fn routes_of(highland: Highland, species: Species) -> List<List<Square>> {
+  if species == :herder {
     highland.residents_of(:alpaca).filter_map(herd => highland.walk_to(herd.home))
   } else {
     highland.residents_of(species).map(resident => highland.route_to_water(resident))
   }
+}
+
+pub view Tracks(highland: Highland, species: Species) {
+  live routes = routes_of(highland, species)
 
   for i, route in @routes key i {
     <path class="track" d={line_through(route.map(middle_of))}/>

@@ -54,6 +54,8 @@ pub fn Highland.new(take land: Land, take residents: List<Resident>) -> Highland
 }
 
 pub fn Highland.with_sections(self, sections: [Section]) -> Highland {
+  claim terminates
+  claim never panics
   claim succeeds == everyone_can_drink(@land.with_sections(sections), @residents)
   claim if succeeds {
     result.land == @land.with_sections(sections) and result.residents == @residents
@@ -83,6 +85,9 @@ pub fn Resident.has_water(self, land: Land) -> Bool {
 }
 
 pub fn Highland.route_to_water(self, resident: Resident) -> List<Square> {
+  proved require @residents.has(resident)
+  claim terminates
+  claim never panics
   claim result.last() is some(pool)
     and @land.ground[pool] == :water
     and is_shortest_route(@land, resident.species, resident.home, pool, result)
@@ -96,6 +101,8 @@ pub fn Highland.route_to_water(self, resident: Resident) -> List<Square> {
 
   range = resident.range(@land)
   pools = range.squares().filter(square => @land.ground[square] == :water)
+  prove every pool in pools { range.has(pool) }
+  prove not pools.is_empty()
   nearest = pools.min_by(square => range.steps[square] else panic("the pool is in range"))
     else panic("every resident has water")
   route(@land, resident.species, resident.home, nearest) else panic("the pool is in range")

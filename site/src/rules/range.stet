@@ -61,6 +61,8 @@ pub fn Range.squares(self) -> List<Square> {
 }
 
 pub fn range_of(land: Land, species: Species, home: Square) -> Range {
+  claim terminates
+  claim never panics
   claim result.has(home) and is_room(land, species, result)
   claim every square: Square { result.has(square) == can_reach(land, species, home, square) }
   claim every square: Square {
@@ -71,6 +73,8 @@ pub fn range_of(land: Land, species: Species, home: Square) -> Range {
   range.steps[home] = 0
   loop {
     invariant distance >= 0 and is_measured(land, species, home, range, distance)
+    invariant distance <= size_of(range)
+    decreases square_count - size_of(range)
 
     wider = range.widened(land, species, distance + 1)
 
@@ -83,6 +87,7 @@ pub fn range_of(land: Land, species: Species, home: Square) -> Range {
       return range
     }
 
+    proof grows(range, wider)
     range = wider
     distance += 1
   }
@@ -110,6 +115,9 @@ fn Range.borders(self, land: Land, species: Species, square: Square) -> Bool {
 
 // The landscape as one species knows it: the ranges that it's cut into.
 pub fn rooms_of(land: Land, species: Species) -> List<Range> {
+  claim terminates
+  claim never panics
+
   // A crag is in no room, and every other square is in just one.
   claim every square: Square {
     result.count(room => room.has(square)) == Int(land.ground[square] != :crag)
@@ -167,6 +175,8 @@ pub spec fn is_shortest_route(
 
 // A shortest way from one square to another, including both.
 pub fn route(land: Land, species: Species, from: Square, to: Square) -> List<Square>? {
+  claim terminates
+  claim never panics
   claim (result is not none) == can_reach(land, species, from, to)
   claim if result is some(squares) { is_shortest_route(land, species, from, to, squares) }
 
@@ -181,6 +191,8 @@ pub fn route(land: Land, species: Species, from: Square, to: Square) -> List<Squ
     invariant squares.first() == from and squares.last() == here and is_path(land, species, squares)
 
     nearby = Heading.all.filter_map(heading => land.step(species, here, heading))
+    proof some_step_leads_back(land, species, to, around_goal, here, left)
+    prove any next in nearby { around_goal.steps[next] == left }
     here = nearby.first_where(next => around_goal.steps[next] == left)
       else panic("some neighbor is nearer the goal")
     squares.push(here)

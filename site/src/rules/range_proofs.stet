@@ -250,3 +250,70 @@ proof fn spare_steps_do_no_harm(
     can_walk(land, species, from, to, many - 1)
   }
 }
+
+spec fn size_of(range: Range) -> Int {
+  claim 0 <= result <= square_count
+
+  range.steps.count(steps => steps is not none)
+}
+
+// A range that keeps all of its squares and still changes has gained one, so the search must end.
+proof fn grows(range: Range, wider: Range) {
+  require every square: Square {
+    if range.has(square) { wider.steps[square] == range.steps[square] }
+  }
+
+  require wider != range
+  claim size_of(wider) > size_of(range)
+
+  grows_up_to(range, wider, square_count)
+}
+
+proof fn grows_up_to(range: Range, wider: Range, end: Int) {
+  require every square: Square {
+    if range.has(square) { wider.steps[square] == range.steps[square] }
+  }
+
+  require 0 <= end <= square_count
+
+  spec before = range.steps[..end].count(steps => steps is not none)
+  spec after = wider.steps[..end].count(steps => steps is not none)
+  claim after >= before
+  claim after > before or every square in 0..end { wider.steps[square] == range.steps[square] }
+
+  if end > 0 { grows_up_to(range, wider, end - 1) }
+}
+
+// Every square of a range but its home is one step from a square that's nearer.
+proof fn some_step_leads_back(
+  land: Land,
+  species: Species,
+  home: Square,
+  range: Range,
+  here: Square,
+  nearer: Int,
+) {
+  require every square: Square { range.has(square) == can_reach(land, species, home, square) }
+  require every square: Square {
+    if range.steps[square] is some(steps) { is_shortest(land, species, home, square, steps) }
+  }
+
+  require nearer >= 0 and range.steps[here] == nearer + 1
+  claim any heading: Heading {
+    land.step(species, here, heading) is some(next) and range.steps[next] == nearer
+  }
+
+  steps_reverse(land, species)
+  walk_reaches(land, species, home, Steps { count: nearer })
+  prove any next: Square {
+    can_walk(land, species, home, next, nearer) and can_step(land, species, next, here)
+  }
+
+  prove every next: Square {
+    if can_walk(land, species, home, next, nearer) and can_step(land, species, next, here) {
+      range.steps[next] == nearer
+    }
+  } by {
+    prove is_shortest(land, species, home, next, nearer)
+  }
+}

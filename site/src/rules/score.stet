@@ -28,6 +28,9 @@ pub table squares_per_point(species: Species) -> Int? {
 }
 
 pub fn score_of(highland: Highland) -> Score {
+  claim terminates
+  claim never panics
+
   // Every herd is judged once, and in the order that the page gives out their tassels.
   spec flocks = highland.residents.filter(resident => resident.species == :alpaca)
   claim result.herds.map(judged => judged.herd) == flocks
