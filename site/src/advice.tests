@@ -1,4 +1,5 @@
 import test_tabs { css, open_tab }
+import ./drawn { attributes }
 import ./rules/helpers { played }
 import ./steps { aim, build_most_of_a_pen, hold, lay, open_saved }
 
@@ -17,6 +18,17 @@ test "a piece that would cut the herder off from water is refused, but a stile t
   hold(tab, 2, turns: 2)
   lay(tab, 8.5, 4.5)
   expect tab.is_visible("4 left") and tab.count(css(".thirst")) == 0
+}
+
+test "a refusal names each species that would be cut off, and marks just those families" {
+  tab = open_saved(played(:dry_season, ""))
+  hold(tab, 3)
+  aim(tab, 0.5, 4.5)
+  expect tab.texts(css(".advice"))
+    == ["Not here: that would leave the vicuñas and the fox with no route to water."]
+
+  // They live in the first column, and the other vicuñas in the tenth.
+  expect attributes(tab, ".thirst", "transform") == ["translate(74 382)", "translate(74 526)"]
 }
 
 test "the forecast is what laying the piece then does" {

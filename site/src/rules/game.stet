@@ -1,5 +1,5 @@
 // One game: a hand of dealt pieces, laid on a highland one at a time.
-import ./highland { Highland, Resident, everyone_can_drink }
+import ./highland { Highland, Resident, everyone_can_drink, left_thirsty }
 import ./pieces { Piece, Placement }
 
 pub const hand_size = 3
@@ -30,6 +30,7 @@ pub fn Game.try_laying(self, slot: Int, placement: Placement) -> Highland {
     built = @highland.land.with_sections(sections)
     succeeds == everyone_can_drink(built, @highland.residents)
       and if succeeds { result.land == built }
+      and if fails :thirsty(named) { named == left_thirsty(built, @highland.residents) }
   } else {
     fails
   }

@@ -26,6 +26,10 @@ pub spec fn everyone_can_drink(land: Land, residents: [Resident]) -> Bool {
   every resident in residents { can_drink(land, resident) }
 }
 
+pub spec fn left_thirsty(land: Land, residents: [Resident]) -> [Resident] {
+  residents.filter(resident => not can_drink(land, resident))
+}
+
 // Whether anyone of this species can get to this square.
 pub spec fn is_roamed_by(highland: Highland, species: Species, square: Square) -> Bool {
   any resident in highland.residents {
@@ -47,6 +51,7 @@ spec fn is_herder_within(highland: Highland, square: Square, steps: Int) -> Bool
 pub fn Highland.new(take land: Land, take residents: List<Resident>) -> Highland {
   claim succeeds == everyone_can_drink(land, residents)
   claim if succeeds { result.land == land and result.residents == residents }
+  claim if fails Thirsty { residents: named } { named == left_thirsty(land, residents) }
 
   thirsty = residents.filter(resident => not resident.has_water(land))
   if not thirsty.is_empty() { fail Thirsty { residents: thirsty } }
