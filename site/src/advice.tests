@@ -62,3 +62,24 @@ test "the forecast warns of a wall across the pass" {
   // A range of 60 squares would become one of 24.
   expect tab.texts(css(".advice")) == ["The vicuñas would be parted. You'd lose 36 points."]
 }
+
+test "the forecast names the herd that would settle, and only that herd then does" {
+  tab = open_saved(played(:fox_country, "7,2,1 - 7,3,1 6,1,0,f - 8,1,2,f - - - - 7,3,3,f"))
+  hold(tab, 1, turns: 2)
+  aim(tab, 6.5, 2.5)
+  expect tab.texts(css(".advice")) == ["Blue herd would settle. You'd gain 65 points."]
+
+  lay(tab, 6.5, 2.5)
+  expect tab.texts(css(".points"))[..2] == ["0", "65"]
+  expect tab.texts(css("#map .herd.settled .flag")) == ["7"]
+  expect tab.attribute(css("#map .herd.settled"), "style")
+    == tab.attribute(css(".herd-blue"), "style")
+  expect tab.count(css(".star.earned")) == 0
+}
+
+test "the forecast warns of a gate that would let a herd out" {
+  tab = open_saved(played(:dry_season, "2,1,1 2,2,1 2,1,3 - - - - -"))
+  tab.click("Wall and gate")
+  aim(tab, 2.5, 1.5)
+  expect tab.texts(css(".advice")) == ["Red herd would get loose."]
+}

@@ -55,6 +55,15 @@ test "walling both ends of the pass makes one pasture for two herds, and parts t
   expect tab.texts(css(".points")) == ["34", "24", "24"]
 }
 
+test "neither herd settles in a pasture that has grass for each but not for both" {
+  tab = open_saved(played(:vicuna_pass, "4,2,1 7,3,3 7,4,1 - - - - 8,2,1"))
+  for herd in [".herd-red", ".herd-blue"] {
+    expect tab.texts(css("{herd} .reason")) == ["Too little grass: 9 tufts for 10 alpacas"]
+  }
+
+  expect tab.count(css("#map .herd.settled")) == 0
+}
+
 test "a fold is fox-proof behind a gate, and not behind a ditch" {
   pasture = "7,2,1 2,3,2 7,3,1 6,1,0,f 2,2,0 8,1,2,f"
   gated = open_saved(played(:fox_country, "{pasture} 1,2,1,f - 1,2,3,f 4,2,3,f 7,3,3,f 6,2,3,f"))
