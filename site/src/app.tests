@@ -1,4 +1,6 @@
 import test_tabs { css, open_tab }
+import ./drawn { squares_patched }
+import ./rules/grid { square_at }
 import ./rules/helpers { played }
 import ./steps { open_saved }
 
@@ -12,6 +14,15 @@ test "a square is drawn with as many tufts as it feeds alpacas" {
     x => tab.count(css(".square[transform='translate({x} 356)'] .tuft"))
   )
   expect tufts == [1, 0, 0, 1, 2]
+}
+
+test "pools and crags are drawn where the rules have them" {
+  tab = open_tab("/")
+  pools = [(9, 1), (9, 2), (4, 4)]
+  crags = [(0, 0), (1, 0), (9, 0), (10, 0), (0, 1), (10, 1), (0, 6), (9, 6)]
+  expect squares_patched(tab, ".water") == Set.of(pools.map(((x, y)) => square_at(x, y)))
+  expect squares_patched(tab, ".rubble") == Set.of(crags.map(((x, y)) => square_at(x, y)))
+  expect tab.count(css(".ripples")) == pools.size and tab.count(css(".crag-dark")) == crags.size
 }
 
 test "everyone on the hillside is drawn" {

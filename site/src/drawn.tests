@@ -25,6 +25,12 @@ pub fn squares_filled(tab: BrowserTab, selector: Str) -> List<Square> {
     .sorted()
 }
 
+// The squares that this patch of terrain has a box on.
+pub fn squares_patched(tab: BrowserTab, selector: Str) -> Set<Square> {
+  corners = strokes(tab, selector).map(stroke => points_of(stroke.cut('h').0)[0])
+  Set.of(corners.map(((x, y)) => square_at(x / 72, y / 72)))
+}
+
 // The edges that these paths run along.
 pub fn edges_outlined(tab: BrowserTab, selector: Str) -> List<Edge> {
   strokes(tab, selector).map(stroke => {

@@ -64,9 +64,26 @@ test "a species' own doors have arrows, and every other barrier is outlined" {
   built = five_pens().game().highland.land.sections()
   doors = built.filter(part => doors_of(species).contains("{part.barrier.symbol}"))
   expect attributes(tab, ".door", "data-barrier") == doors.map(door => "{door.barrier.name}")
+  for door in doors {
+    kind = "[data-barrier={door.barrier.name}]"
+    expect attributes(tab, ".door{kind}", "transform")
+      == attributes(tab, ".built {kind}", "transform")
+  }
+
   for selector in [".bounds", ".plan-{species.name} .partition"] {
     outline = edges_outlined(tab, selector)
     expect built.filter(part => not outline.has(part.edge)) == doors
+  }
+}
+
+test "each kind of door has a look of its own" {
+  tab = open_saved(five_pens())
+  for (barrier, feature, count) in [
+    ("ditch", ".trench", 1), ("low_gap", ".lintel", 1), ("creep_hole", ".arch", 2),
+    ("stile", ".stile", 2), ("gate", ".gate", 1),
+  ] {
+    expect tab.count(css(".built {feature}")) == count
+    expect tab.count(css(".built [data-barrier={barrier}] {feature}")) == count
   }
 }
 
