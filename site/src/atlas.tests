@@ -1,4 +1,6 @@
 import test_tabs { BrowserTab, css, open_tab }
+import ./rules/journal { Journal }
+import ./steps { open_saved }
 
 with test_tabs
 
@@ -16,6 +18,13 @@ test "each hillside keeps its own game" {
   expect tab.texts(css(".chooser")) == ["Vicuña Pass"]
   go_to(tab, :first_fold)
   expect tab.is_visible("5 left")
+}
+
+test "each hillside's best score is rated by its own targets" {
+  tab = open_saved(Journal { best: Map.of(Hillside.all, hillside => ("{hillside.name}", 210)) })
+  tab.click(css(".chooser"))
+  expect Hillside.all.map(hillside => tab.count(css(".hillside-{hillside.name} .star.earned")))
+    == [3, 3, 2, 2, 2, 1]
 }
 
 test "the fox's lens is put away on a hillside with no fox" {

@@ -19,6 +19,17 @@ test "a pen can be built with the keyboard alone" {
   expect tab.is_visible("3 left")
 }
 
+test "the right arrow takes back the left" {
+  tab = open_tab("/")
+  first_span = css(".held .section:first-child")
+  press_all(tab, "up")
+  start = tab.attribute(first_span, "transform")
+  press_all(tab, "left")
+  expect tab.attribute(first_span, "transform") != start
+  press_all(tab, "right")
+  expect tab.attribute(first_span, "transform") == start
+}
+
 test "Enter lays nothing until the piece is on the map, or once it's been taken off" {
   tab = open_tab("/")
   press_all(tab, "enter up escape enter")
