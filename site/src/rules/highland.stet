@@ -106,8 +106,6 @@ pub fn Highland.route_to_water(self, resident: Resident) -> List<Square> {
 
   range = resident.range(@land)
   pools = range.squares().filter(square => @land.ground[square] == :water)
-  prove every pool in pools { range.has(pool) }
-  prove not pools.is_empty()
   nearest = pools.min_by(square => range.steps[square] else panic("the pool is in range"))
     else panic("every resident has water")
   route(@land, resident.species, resident.home, nearest) else panic("the pool is in range")

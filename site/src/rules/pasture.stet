@@ -128,10 +128,6 @@ pub proof fn no_settled_alpaca_gets_out(
 
   reach_avoids_crags(highland.land, :alpaca, fold)
   reach_extends(highland.land, :alpaca, fold)
-  prove highland.land.ground[square] != :crag
-  prove if neighbor(square, side) is some(next) and highland.land.ground[next] != :crag {
-    highland.land.step(:alpaca, square, side) == next
-  }
 }
 
 // A settled herd can't be starved by its neighbors, since there's a tuft for every alpaca that can

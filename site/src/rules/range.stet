@@ -73,8 +73,10 @@ pub fn range_of(land: Land, species: Species, home: Square) -> Range {
   range.steps[home] = 0
   loop {
     invariant distance >= 0 and is_measured(land, species, home, range, distance)
-    invariant distance <= size_of(range)
-    decreases square_count - size_of(range)
+
+    // Every round but the last adds a square, so the search ends.
+    invariant distance <= range.size()
+    decreases square_count - range.size()
 
     wider = range.widened(land, species, distance + 1)
 
@@ -87,7 +89,6 @@ pub fn range_of(land: Land, species: Species, home: Square) -> Range {
       return range
     }
 
-    proof grows(range, wider)
     range = wider
     distance += 1
   }
@@ -137,8 +138,6 @@ pub fn rooms_of(land: Land, species: Species) -> List<Range> {
     }
 
     if land.ground[square] != :crag and not rooms.any(room => room.has(square)) {
-      proof reach_avoids_crags(land, species, square)
-      proof reach_reverses(land, species)
       rooms.push(range_of(land, species, square))
     }
   }
@@ -181,7 +180,7 @@ pub fn route(land: Land, species: Species, from: Square, to: Square) -> List<Squ
   claim if result is some(squares) { is_shortest_route(land, species, from, to, squares) }
 
   // The search spreads out from the goal, which gives the same distances as walking toward it.
-  proof walks_reverse(land, species, from, to)
+  proof distance_is_mutual(land, species, from, to)
   around_goal = range_of(land, species, to)
   length = try around_goal.steps[from]
   var here = from

@@ -194,7 +194,6 @@ proof fn walk_starts_earlier(
   }
 
   if steps > 0 { walk_starts_earlier(land, species, first, second, steps - 1) }
-  prove can_walk(land, species, first, first, 0)
 }
 
 proof fn walk_reverses(land: Land, species: Species, from: Square, steps: Int) {
@@ -204,7 +203,6 @@ proof fn walk_reverses(land: Land, species: Species, from: Square, steps: Int) {
 
   if steps > 0 {
     walk_reverses(land, species, from, steps - 1)
-    steps_reverse(land, species)
     prove every to: Square {
       every before: Square {
         if can_step(land, species, to, before)
@@ -219,7 +217,7 @@ proof fn walk_reverses(land: Land, species: Species, from: Square, steps: Int) {
 }
 
 // It's just as far there as it is back.
-proof fn walks_reverse(land: Land, species: Species, a: Square, b: Square) {
+proof fn distance_is_mutual(land: Land, species: Species, a: Square, b: Square) {
   claim can_reach(land, species, a, b) == can_reach(land, species, b, a)
   claim every steps: Int {
     is_shortest(land, species, a, b, steps) == is_shortest(land, species, b, a, steps)
@@ -237,6 +235,7 @@ proof fn walks_reverse(land: Land, species: Species, a: Square, b: Square) {
   }
 }
 
+// The prover applies this by itself, wherever a walk is compared with a shortest one.
 proof fn spare_steps_do_no_harm(
   land: Land,
   species: Species,
@@ -249,39 +248,6 @@ proof fn spare_steps_do_no_harm(
   claim if can_walk(land, species, from, to, few) and few < many {
     can_walk(land, species, from, to, many - 1)
   }
-}
-
-spec fn size_of(range: Range) -> Int {
-  claim 0 <= result <= square_count
-
-  range.steps.count(steps => steps is not none)
-}
-
-// A range that keeps all of its squares and still changes has gained one, so the search must end.
-proof fn grows(range: Range, wider: Range) {
-  require every square: Square {
-    if range.has(square) { wider.steps[square] == range.steps[square] }
-  }
-
-  require wider != range
-  claim size_of(wider) > size_of(range)
-
-  grows_up_to(range, wider, square_count)
-}
-
-proof fn grows_up_to(range: Range, wider: Range, end: Int) {
-  require every square: Square {
-    if range.has(square) { wider.steps[square] == range.steps[square] }
-  }
-
-  require 0 <= end <= square_count
-
-  spec before = range.steps[..end].count(steps => steps is not none)
-  spec after = wider.steps[..end].count(steps => steps is not none)
-  claim after >= before
-  claim after > before or every square in 0..end { wider.steps[square] == range.steps[square] }
-
-  if end > 0 { grows_up_to(range, wider, end - 1) }
 }
 
 // Every square of a range but its home is one step from a square that's nearer.
@@ -301,12 +267,6 @@ proof fn some_step_leads_back(
   require nearer >= 0 and range.steps[here] == nearer + 1
   claim any heading: Heading {
     land.step(species, here, heading) is some(next) and range.steps[next] == nearer
-  }
-
-  steps_reverse(land, species)
-  walk_reaches(land, species, home, Steps { count: nearer })
-  prove any next: Square {
-    can_walk(land, species, home, next, nearer) and can_step(land, species, next, here)
   }
 
   prove every next: Square {

@@ -113,13 +113,9 @@ fn wild_score(highland: Highland, species: Species) -> WildScore? {
   families = highland.residents_of(species)
   ranges = families.map(family => family.range(highland.land))
   smallest = try ranges.min_by(range => range.size())
-  prove every i, family in families {
-    ranges[i].size() == squares_in_reach(highland.land, species, family.home)
-  }
 
   // Two families that can each reach a third can reach each other.
   prove is_room(highland.land, species, smallest)
-  prove any family in families { smallest.has(family.home) }
   WildScore {
     species,
     squares: smallest.size(),
