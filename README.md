@@ -23,23 +23,52 @@ A new piece replaces whatever is under it. Points come from settled herds, snug 
 
 ## What's proved
 
-- A step never crosses a barrier that the species can't pass, and nothing else stops it but a crag or the rim. No two species have the same doors, and no two barriers let the same species through.
-- A range holds every square that the creature can walk to and no others, each with its shortest distance. The rooms that are worked out for a species cover all the land but the crags, and each is just what can be reached from anywhere in it.
-- A herd is settled exactly when it can't get to an open stretch of the rim, can reach water, and can reach a tuft for every alpaca that shares its range. So no tuft is promised to two alpacas.
-- On every highland that the program can hold, everyone has a route to water. A piece that fits on the map is refused only if it would break that.
-- A refused move changes nothing. Laying or discarding uses up one piece, laying changes only the edges that the piece covers, and no move shifts or removes a creature.
-- A herd that hasn't settled earns nothing. One that has earns five points for each alpaca, and none of its bonuses is negative.
+**Ranges**
 
-These hold for calls that return. It isn't proved that the searches end, or that nothing panics.
+- A step never crosses a barrier that the species can't pass, and nothing else stops it but a crag or the rim. No two species have the same doors, and no two barriers let the same species through.
+- A range holds every square that the creature can walk to and no others, each with its shortest distance.
+- Every square but the crags is in just one of a species' rooms, and each room is just what can be reached from anywhere in it. A room is given a tint exactly when someone of that species can get to it.
+- A route is found exactly when there is one, and is as short as any. A route to water ends at a nearest pool.
+
+**Herds**
+
+- A herd is settled exactly when it can't get to a bare or gated stretch of the rim, can reach water, and can reach a tuft for every alpaca that shares its range. So no settled alpaca can step out of its pasture, and no tuft is promised to two alpacas.
+
+**Water and moves**
+
+- On every highland that the program can hold, everyone has a route to water. A piece that fits on the map is refused only if it would break that, and those who are listed as thirsty are just those who'd be cut off.
+- A refused move changes nothing. Laying or discarding uses up one piece, laying changes only the edges that the piece covers, and no move shifts or removes a creature.
+
+**The score**
+
+- Each herd is scored once, by the pasture at its own fold. Its walk is the shortest that any herder has to that fold. It's fox-proof exactly when there's a fox on the hillside and none can get to the fold.
+- The vicuñas and the viscachas are each scored once where they live, by the smallest range that any of their families has. They're parted exactly when two families can't meet.
+- A herd that hasn't settled earns nothing. One that has earns the same for each alpaca, and none of its bonuses is negative. A score has a star exactly when every herd has settled.
+
+**Saved games**
+
+- A move that's accepted is added to its hillside's list, undoing drops just the last one, and starting over empties the list. None of them lowers a best score or touches another hillside.
+
+Finding ranges, rooms and routes, checking for water, and judging the herds and wild ranges are proved to end and never to panic. The other claims hold for calls that return.
 
 ## What's only tested
 
-- That the table of who passes what is the one above, and which stretches of the rim count as open.
-- Which edges a piece covers once it's turned and flipped, and the order of the deal.
-- The rest of the scoring, the stars, and the routes that are counted and drawn.
+The proofs stop at these.
+
+- The table of who passes what, and how many tufts each kind of ground has. The claims read both from the code.
+- Which edges a piece covers once it's turned and flipped, and whether it fits on the map. Every dealt piece is compared with a plain model, in every pose and place.
+- The order of the deal.
+- How many points each thing is worth, their total, the second and third stars, and when a new best score is recorded.
 - That three stars can be won on each hillside, by playing a plan that does it. That's for the deal as written. A shuffle has the same pieces, but its order may put three stars out of reach.
-- Saving, undo, and two tabs playing one game.
-- Everything that the page draws and says, and its pointer, touch and keyboard controls.
+- Keeping the moves in the browser, playing them again to get the game back, and two tabs playing one game.
+- That each lens and floor plan asks for its own species' rooms, and draws them in the right place. The tests read back all five species' tints, outlines and door arrows on a hillside where no two have the same range, and their tracks too.
+- Everything else that the page draws and says, and its pointer, touch and keyboard controls.
+
+## What's checked as it runs
+
+- A hillside's map and pieces are checked each time it's dealt, and an unknown symbol or a resident with no water panics. The tests deal all six.
+- A save that can't be read gives a new game, and a saved move that the rules refuse is skipped.
+- Any index or sum that isn't proved safe has a guard, which panics.
 
 ## The code
 
