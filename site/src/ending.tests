@@ -1,5 +1,6 @@
-import test_tabs { BrowserTab, css, open_tab }
+import test_tabs { BrowserTab, css, open_tab, wait }
 import ./rules/grid { Corner }
+import ./rules/helpers { played }
 import ./rules/journal { Journal }
 import ./rules/pieces { Placement, Pose, Turns }
 import ./steps { open_saved }
@@ -69,4 +70,16 @@ test "a shuffled deal is new, and stays the same through a reload or starting ov
   tab.click("Start over")
   tab.click("Take it down")
   expect tab.texts(css(".slot")) == shuffled
+}
+
+test "one click too many on Discard doesn't take down the finished hillside" {
+  tab = open_saved(played(:first_fold, "4,2,0 4,4,2,f 4,2,1,f 5,3,2,f -"))
+  tab.hover("Discard")
+  for _ in 0..2 {
+    tab.pointer_down()
+    tab.pointer_up()
+    wait(1s)
+  }
+
+  expect tab.texts(css(".ending h2")) == ["A mountain with room for everyone"]
 }
