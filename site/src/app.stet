@@ -9,7 +9,13 @@ import ./keys
 import ./lenses { Lenses }
 import ./masthead { Masthead }
 import ./play
+import ./rules/journal { Journal }
 import ./scoreboard { Scoreboard }
+
+// Starting over can't be undone, so nothing on the page may do it without a yes from the player.
+claim before play.start_over { dialog.confirm returned true }
+claim before play.shuffle { dialog.confirm returned true }
+claim never uses Journal.start_over except [play.start_over, play.shuffle]
 
 view Page() {
   <div class="page light" on.keydown={keys.press(event)}>
