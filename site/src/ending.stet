@@ -1,5 +1,6 @@
 // What takes the hand's place once a game is over.
 import icons { Icon }
+import ./afresh
 import ./art/stars { Stars }
 import ./play
 
@@ -25,8 +26,13 @@ pub view Ending() {
       </button>
     }
     <div class="again">
-      <button on.click={play.start_over()}><Icon name={icons.rotate_ccw}/>"Play again"</button>
-      <button data-tip="Play again with the pieces in a new order" on.click={play.shuffle()}>
+      <button on.click={afresh.ask_to_start_over()}>
+        <Icon name={icons.rotate_ccw}/>"Play again"
+      </button>
+      <button
+        data-tip="Play again with the pieces in a new order"
+        on.click={afresh.ask_to_start_over(with_shuffle: true)}
+      >
         <Icon name={icons.shuffle}/>"Shuffle"
       </button>
     </div>

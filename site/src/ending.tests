@@ -42,6 +42,7 @@ test "the best score outlasts playing again" {
   tab = open_with_a_pen()
   tab.click("Finish")
   tab.click("Play again")
+  tab.click("Take it down")
   expect tab.texts(css(".total")) == ["69 points"]
   tab.click("First Fold")
   expect tab.texts(css(".hillside small"))[..2] == ["Best: 102", "Not yet settled"]
@@ -61,6 +62,7 @@ test "a shuffled deal is new, and stays the same through a reload or starting ov
   as_written = tab.texts(css(".slot"))
   for _ in 0..6 { tab.click("Discard") }
   tab.click("Shuffle")
+  tab.click("Take it down")
   shuffled = tab.texts(css(".slot"))
   expect shuffled != as_written and tab.is_visible("6 left")
   tab.reload()
@@ -82,4 +84,12 @@ test "one click too many on Discard doesn't take down the finished hillside" {
   }
 
   expect tab.texts(css(".ending h2")) == ["A mountain with room for everyone"]
+}
+
+test "a finished hillside stays if the player thinks better of playing again" {
+  tab = open_with_a_pen()
+  tab.click("Finish")
+  tab.click(each("Play again", "Shuffle"))
+  tab.click("Cancel")
+  expect tab.is_visible("You scored 102, and your best here is 102.")
 }

@@ -1,6 +1,6 @@
 // The title, and the buttons that act on the game as a whole.
 import icons { Icon }
-import widgets/dialog
+import ./afresh
 import ./atlas { Atlas }
 import ./guide { Guide }
 import ./play
@@ -17,7 +17,7 @@ pub view Masthead() {
     <button class="ghost" disabled={not play.has_moved} on.click={play.undo()}>
       <Icon name={icons.undo_2}/><span class="caption">"Undo"</span>
     </button>
-    <button class="ghost" disabled={not play.has_moved} on.click={ask_to_start_over()}>
+    <button class="ghost" disabled={not play.has_moved} on.click={afresh.ask_to_start_over()}>
       <Icon name={icons.eraser}/><span class="caption">"Start over"</span>
     </button>
     <button class="ghost" aria-haspopup="dialog" on.click={@is_reading = true}>
@@ -26,18 +26,4 @@ pub view Masthead() {
   </header>
   if @is_reading { <Guide on.close={@is_reading = false}/> }
   if @is_choosing { <Atlas on.close={@is_choosing = false}/> }
-}
-
-action ask_to_start_over() {
-  skip if running
-
-  detail = "Everything you've built here will be taken down. Your best score stays."
-  if await dialog.confirm(
-    "Start this hillside over?",
-    detail: detail,
-    accept: "Take it down",
-    is_destructive: true,
-  ) {
-    play.start_over()
-  }
 }
