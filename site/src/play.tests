@@ -1,8 +1,10 @@
 import json
 import test_tabs { css, open_tab }
 import ./rules/grid { Corner }
+import ./rules/helpers { played }
 import ./rules/journal { Attempt }
 import ./rules/pieces { Placement, Pose, Turns }
+import ./steps { open_saved }
 
 with test_tabs
 
@@ -63,4 +65,20 @@ test "a save that can't be read gives a new game" {
   tab.reload()
   tab.click("Discard")
   expect tab.is_visible("5 left")
+}
+
+test "a yes takes down the hillside that was asked about, though another tab has moved on" {
+  var both = played(:vicuna_pass, "4,2,1")
+  both.hillside = :first_fold
+  (first, second) = (open_saved(both), open_tab("/"))
+  first.click("Discard")
+  first.click("Start over")
+  second.click("First Fold")
+  second.click(css(".hillside-vicuna_pass"))
+  first.click("Take it down")
+  expect second.count(css(".built .section")) == 3
+
+  second.click("Vicuña Pass")
+  second.click(css(".hillside-first_fold"))
+  expect second.is_visible("6 left")
 }
