@@ -82,3 +82,31 @@ test "a yes takes down the hillside that was asked about, though another tab has
   second.click(css(".hillside-first_fold"))
   expect second.is_visible("6 left")
 }
+
+// A frozen tab misses what other tabs save, so it still shows the hillside that they've left.
+test "every control changes the hillside that's shown, and not one that another tab has opened" {
+  elsewhere = each(Hillside.vicuna_pass, Hillside.whole_mountain)
+  (plan, presses) = each(
+    ("", "Discard"),
+    ("", "up, enter"),
+    ("-", "Undo"),
+    ("-", "ctrl+z"),
+    ("-", "Start over, Take it down"),
+    ("4,2,0 4,4,2,f 4,2,1,f 5,3,2,f", "Finish"),
+    ("- - - - - -", "Play again, Take it down"),
+    ("- - - - - -", "Shuffle, Take it down"),
+  )
+  shown = played(:first_fold, plan)
+  tab = open_saved(shown)
+  var newer = Journal { ..shown, hillside: elsewhere }
+  newer.attempts[elsewhere.name] = Attempt { moves: [:discard(1)] }
+  tab.store(:local, key, json.encode(newer), is_heard: false)
+
+  for press in presses.split_text(", ") {
+    if press[0] is 'A'..='Z' { tab.click(press) } else { tab.press_in(css("#map"), press) }
+  }
+
+  after = json.decode<Journal>(tab.stored(:local, key) else panic("it was saved"))
+  expect after.attempts.get(elsewhere.name) == newer.attempts.get(elsewhere.name)
+  expect after.attempts.get("first_fold") != newer.attempts.get("first_fold")
+}
