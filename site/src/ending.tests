@@ -13,7 +13,7 @@ fn open_with_a_pen() -> BrowserTab {
   for (slot, x, y, turns) in [
     (2, 6, 2, 1), (0, 4, 4, 2), (0, 4, 2, 0), (1, 3, 3, 0), (0, 4, 2, 3),
   ] {
-    journal.play(:lay(slot, Placement {
+    journal.play(:first_fold, :lay(slot, Placement {
       top_left: Corner { x, y },
       pose: Pose { turns: Turns(turns) },
     }))

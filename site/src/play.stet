@@ -11,15 +11,26 @@ pub live hillside = @journal.value.hillside
 pub live game = @journal.value.game()
 pub live score = score_of(@game.highland)
 pub live stars = @score.stars(@hillside.targets())
-pub live has_moved = not @journal.value.attempt().moves.is_empty()
+pub live has_moved = not @journal.value.attempt_on(@hillside).moves.is_empty()
 
-pub fn make_move(move: Move) { @journal.change(it => it.play(move)) }
-pub fn undo() { @journal.change(it => it.undo()) }
-pub fn start_over() { @journal.change(it => it.start_over(it.attempt().seed)) }
 pub fn go_to(place: Hillside) { @journal.change(it => it.hillside = place) }
 pub fn best_on(place: Hillside) -> Int? { @journal.value.best.get(place.name) }
 
-pub fn shuffle() {
+pub fn make_move(move: Move) {
+  shown = @hillside
+  @journal.change(it => it.play(shown, move))
+}
+
+pub fn undo() {
+  shown = @hillside
+  @journal.change(it => it.undo(shown))
+}
+
+pub fn start_over(place: Hillside) {
+  @journal.change(it => it.start_over(place, it.attempt_on(place).seed))
+}
+
+pub fn shuffle(place: Hillside) {
   seed = u32(Random.below(u32.max_value()))
-  @journal.change(it => it.start_over(seed))
+  @journal.change(it => it.start_over(place, seed))
 }

@@ -75,6 +75,7 @@ test "a yes takes down the hillside that was asked about, though another tab has
   first.click("Start over")
   second.click("First Fold")
   second.click(css(".hillside-vicuna_pass"))
+  expect first.is_visible("Start First Fold over?")
   first.click("Take it down")
   expect second.count(css(".built .section")) == 3
 

@@ -38,7 +38,10 @@ pub fn played(hillside: Hillside, plan: Str) -> Journal {
   pieces = journal.game().hand + journal.game().pile
   for i, word in plan.words().list() {
     slot = journal.game().hand.find(pieces[i]) else panic("the piece is in the hand")
-    journal.play(if word == "-" { :discard(slot) } else { :lay(slot, read_placement(word)) })
+    journal.play(
+      hillside,
+      if word == "-" { :discard(slot) } else { :lay(slot, read_placement(word)) },
+    )
   }
 
   journal

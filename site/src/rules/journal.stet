@@ -9,6 +9,8 @@ import ./score { score_of }
 pub data Attempt { seed: u32? = none, moves: List<Move> = [] }
 
 // The maps go by a hillside's name. `best` has the highest total reached with every herd settled.
+// `hillside` is the one that's open. Any tab can change that at any time, so whatever changes a
+// game is told which one the player meant.
 pub data Journal {
   hillside: Hillside = :first_fold,
   attempts: Map<Text, Attempt> = Map(),
@@ -17,11 +19,15 @@ pub data Journal {
 
 pub Journal is Json
 
-pub fn Journal.attempt(self) -> Attempt { @attempts.get(@hillside.name) else Attempt {} }
+pub fn Journal.attempt_on(self, place: Hillside) -> Attempt {
+  @attempts.get(place.name) else Attempt {}
+}
 
-pub fn Journal.game(self) -> Game {
-  attempt = @attempt()
-  var game = @hillside.deal(seed: attempt.seed)
+pub fn Journal.game(self) -> Game { @game_on(@hillside) }
+
+fn Journal.game_on(self, place: Hillside) -> Game {
+  attempt = @attempt_on(place)
+  var game = place.deal(seed: attempt.seed)
   for move in attempt.moves {
     game.play(move) catch _ { continue }
   }
@@ -29,45 +35,48 @@ pub fn Journal.game(self) -> Game {
   game
 }
 
-pub fn Journal.play(edit self, move: Move) {
+pub fn Journal.play(edit self, place: Hillside, move: Move) {
   claim if fails { identical(self, old self) }
-  claim if succeeds { @attempt().moves == old @attempt().moves + [move] }
-  claim @attempt().seed == old @attempt().seed
-  claim differs_only_here(self, old self)
+  claim if succeeds {
+    @attempt_on(place).moves == old @attempt_on(place).moves + [move]
+  }
+
+  claim @attempt_on(place).seed == old @attempt_on(place).seed
+  claim differs_only_on(place, self, old self)
 
   // A best score is never lost or lowered.
   claim every name, total in old @best { @best.get(name) is some(kept) and kept >= total }
 
-  var game = @game()
+  var game = @game_on(place)
   game.play(move)
-  @attempts.get_or_insert(@hillside.name, Attempt {}).moves.push(move)
+  @attempts.get_or_insert(place.name, Attempt {}).moves.push(move)
 
   score = score_of(game.highland)
   if score.is_every_herd_settled() {
-    @best[@hillside.name] = max(score.total(), @best.get(@hillside.name) else 0)
+    @best[place.name] = max(score.total(), @best.get(place.name) else 0)
   }
 }
 
-pub fn Journal.undo(edit self) {
-  spec before = old @attempt()
-  claim @attempt().moves == before.moves[..max(0, before.moves.size - 1)]
-  claim @attempt().seed == before.seed and @best == old @best
-  claim differs_only_here(self, old self)
+pub fn Journal.undo(edit self, place: Hillside) {
+  spec before = old @attempt_on(place)
+  claim @attempt_on(place).moves == before.moves[..max(0, before.moves.size - 1)]
+  claim @attempt_on(place).seed == before.seed and @best == old @best
+  claim differs_only_on(place, self, old self)
 
-  if edit @attempts.get(@hillside.name) is some(attempt) { attempt.moves.pop() }
+  if edit @attempts.get(place.name) is some(attempt) { attempt.moves.pop() }
 }
 
-pub fn Journal.start_over(edit self, seed: u32?) {
-  claim @attempt() == Attempt { seed } and @best == old @best
-  claim differs_only_here(self, old self)
+pub fn Journal.start_over(edit self, place: Hillside, seed: u32?) {
+  claim @attempt_on(place) == Attempt { seed } and @best == old @best
+  claim differs_only_on(place, self, old self)
 
-  @attempts[@hillside.name] = Attempt { seed }
+  @attempts[place.name] = Attempt { seed }
 }
 
-// Both are open at the same hillside, and have the same game and best score on each of the others.
-spec fn differs_only_here(a: Journal, b: Journal) -> Bool {
+// Both are open at the same hillside, and have the same game and best score everywhere but `place`.
+spec fn differs_only_on(place: Hillside, a: Journal, b: Journal) -> Bool {
   a.hillside == b.hillside and every other: Hillside {
-    if other != a.hillside {
+    if other != place {
       a.attempts.get(other.name) == b.attempts.get(other.name)
         and a.best.get(other.name) == b.best.get(other.name)
     }

@@ -13,6 +13,6 @@ test "a later piece that loses points doesn't lower the best score" {
 test "a higher total replaces the best score" {
   var journal = played(:first_fold, "4,2,0 4,4,2,f 4,2,1,f 5,3,2,f")
   journal.best["first_fold"] = 113
-  journal.play(:finish)
+  journal.play(:first_fold, :finish)
   expect journal.best.get("first_fold") == 114
 }
