@@ -49,9 +49,11 @@ view Scene() {
   for resident in held.thirsty { <ThirstBubble resident={resident}/> }
 }
 
-fn point(event: PointerEvent) { held.aim_at(aim_of(event), event.touch or event.pen) }
+fn point(event: PointerEvent) {
+  if aim_of(event) is some(aim) { held.aim_at(aim, event.touch or event.pen) }
+}
 
-fn aim_of(event: PointerEvent) -> Aim {
+fn aim_of(event: PointerEvent) -> Aim? {
   scale = F64(picture_width) / event.width
   Aim {
     x: (event.x * scale - F64(margin)) / F64(square_size),

@@ -74,3 +74,10 @@ test "the held piece is shown turned in the hand" {
   expect tab.attribute(css(".slot[aria-pressed=true] svg > g:first-of-type"), "transform")
     == "translate(0 -72) rotate(90)"
 }
+
+// A test's browser has no pen, so its events are written out.
+test "a pen that's lifted leaves the piece where it was put" {
+  pressed = PointerEvent { x: 384.0, y: 284.0, width: 840.0, pen: true, pressure: 0.4 }
+  expect aim_of(pressed) == Aim { x: 5.0, y: 2.5 }
+  expect aim_of(PointerEvent { ..pressed, x: 830.0, pressure: 0.0 }) is none
+}
