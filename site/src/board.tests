@@ -81,3 +81,28 @@ test "a pen that's lifted leaves the piece where it was put" {
   expect aim_of(pressed) == Aim { x: 5.0, y: 2.5 }
   expect aim_of(PointerEvent { ..pressed, x: 830.0, pressure: 0.0 }) is none
 }
+
+table Pointer                | is_finger: Bool | is_pen: Bool | pressure: F64 | moves_the_piece: Bool {
+  hovering_mouse             | false           | false        | 0.0           | true
+  pressed_mouse              | false           | false        | 0.5           | true
+  finger                     | true            | false        | 0.5           | true
+  finger_of_unknown_pressure | true            | false        | 0.0           | true
+  lightly_pressed_pen        | false           | true         | 0.01          | true
+  hovering_pen               | false           | true         | 0.0           | false
+}
+
+test "only a mouse, or what touches the map, moves the piece, on a map of any size" {
+  (pointer, scale) = (each(Pointer.all), each(0.5, 1.0, 2.0))
+  (x, y) = each((0.0, 0.0), (6.5, 2.5), (11.0, 7.0))
+  (across, down) = in_picture(x, y)
+  event = PointerEvent {
+    x: across * scale,
+    y: down * scale,
+    width: 840.0 * scale,
+    touch: pointer.is_finger,
+    pen: pointer.is_pen,
+    pressure: pointer.pressure,
+  }
+
+  expect aim_of(event) == if pointer.moves_the_piece { some(Aim { x, y }) } else { none }
+}
