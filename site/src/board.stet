@@ -54,6 +54,9 @@ fn point(event: PointerEvent) {
 }
 
 fn aim_of(event: PointerEvent) -> Aim? {
+  // A pen hovers over the map on its way to "Lay it here", and mustn't take the piece along.
+  if event.pen and event.pressure == 0.0 { return none }
+
   scale = F64(picture_width) / event.width
   Aim {
     x: (event.x * scale - F64(margin)) / F64(square_size),
