@@ -1,4 +1,4 @@
-import test_tabs { css, open_tab }
+import test_tabs { BrowserTab, css, open_blank_tab, open_tab }
 import ./drawn { squares_patched }
 import ./rules/grid { square_at }
 import ./rules/helpers { played }
@@ -37,6 +37,18 @@ test "the busiest hillside fits a phone" {
   tab = open_saved(played(:whole_mountain, ""))
   tab.resize(360, 740)
   expect not tab.overflows_horizontally(css("html"))
+}
+
+fn open_touch_screen(width: Int, height: Int) -> BrowserTab {
+  tab = open_blank_tab()
+  tab.add_touch_screen()
+  tab.resize(width, height)
+  tab.visit("/")
+  tab
+}
+
+test "the whole map fits a phone that's held sideways" {
+  expect open_touch_screen(844, 390).bounding_box(css("#map")).height <= 390.0
 }
 
 test "clicking at random breaks nothing" {
