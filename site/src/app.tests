@@ -51,6 +51,17 @@ test "the whole map fits a phone that's held sideways" {
   expect open_touch_screen(844, 390).bounding_box(css("#map")).height <= 390.0
 }
 
+// A finger on the map aims the piece, so it takes some other part of the page to scroll by.
+test "the map never fills a touch screen, and is still large enough to aim on" {
+  set_time_limit(120s)
+  (short, long) = each((320, 568), (360, 740), (390, 844), (430, 932), (600, 880), (768, 1024))
+  (width, height) = each((short, long), (long, short))
+  map = open_touch_screen(width, height).bounding_box(css("#map"))
+  finger = 44.0
+  expect map.height + finger <= F64(height) and map.x + map.width <= F64(width)
+  expect map.width >= 300.0
+}
+
 test "clicking at random breaks nothing" {
   set_time_limit(120s)
   tab = open_tab("/")
