@@ -5,6 +5,11 @@
   box-shadow: 0 2px 10px #3b241240;
 }
 
+/* A finger on the map aims, so there always has to be some other part of the page to scroll by. */
+@media (any-pointer: coarse) {
+  .board { max-width: calc((100svh - 3rem) * 840 / 632); margin-inline: auto }
+}
+
 /* The land's own colors fade under a lens, so that the tint reads clearly. */
 .board :global(.terrain) { transition: filter 0.35s }
 .through-lens :global(.terrain) { filter: saturate(0.6) brightness(1.06) }
