@@ -53,13 +53,16 @@ test "the whole map fits a phone that's held sideways" {
 
 // A finger on the map aims the piece, so it takes some other part of the page to scroll by.
 test "the map never fills a touch screen, and is still large enough to aim on" {
-  set_time_limit(120s)
-  (short, long) = each((320, 568), (360, 740), (390, 844), (430, 932), (600, 880), (768, 1024))
-  (width, height) = each((short, long), (long, short))
-  map = open_touch_screen(width, height).bounding_box(css("#map"))
+  tab = open_touch_screen(390, 844)
   finger = 44.0
-  expect map.height + finger <= F64(height) and map.x + map.width <= F64(width)
-  expect map.width >= 300.0
+  for (short, long) in [(320, 568), (360, 740), (390, 844), (430, 932), (600, 880), (768, 1024)] {
+    for (width, height) in [(short, long), (long, short)] {
+      tab.resize(width, height)
+      map = tab.bounding_box(css("#map"))
+      expect map.height + finger <= F64(height) and map.x + map.width <= F64(width)
+      expect map.width >= 300.0
+    }
+  }
 }
 
 test "clicking at random breaks nothing" {
