@@ -65,6 +65,13 @@ test "the map never fills a touch screen, and is still large enough to aim on" {
   }
 }
 
+test "whatever has a tooltip can take the keyboard's focus" {
+  tab = open_saved(played(:first_fold, each("", "4,2,0 4,4,2,f 4,2,1,f 5,3,2,f", "- - - - - -")))
+  if each(none, some("First Fold"), some("How to play")) is some(dialog) { tab.click(dialog) }
+  expect tab.count(css("button[data-tip]")) > 0
+  expect tab.count(css("[data-tip]:not(button):not([tabindex])")) == 0
+}
+
 test "clicking at random breaks nothing" {
   set_time_limit(120s)
   tab = open_tab("/")
