@@ -30,3 +30,7 @@
   scrollbar-width: thin;
 }
 .pile li { flex: none; width: 2.5rem; margin: 0; border-radius: 6px; background: #f6edd9 }
+.pile li:focus-visible { outline-offset: -2px }
+
+/* Scrolling hides a tooltip, so the keyboard is shown all of the pieces at once. */
+.pile ol:has(:focus-visible) { flex-wrap: wrap }

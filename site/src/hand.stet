@@ -1,5 +1,6 @@
 // The pieces in the player's hand, and those still to come.
 import icons { Icon }
+import widgets/list_keys
 import ./art/stonework { PiecePicture }
 import ./doors { PieceNote }
 import ./held
@@ -40,12 +41,26 @@ pub view Hand() {
   </section>
 }
 
+// Tab stops at the first piece and the arrows go along the rest, so that each shows its name.
 view Pile() {
+  fn step_from(place: Size, event: KeyEvent) {
+    move = list_keys.move_for(event.key, :row) else return
+    next = list_keys.item_after(move, place, play.game.pile.size, :stop, _ => true) else return
+    event.prevent_default()
+    Window.focus("to-come-{next}")
+  }
+
   <div class="pile">
     <span class="muted">"Next"</span>
-    <ol aria-label="Pieces to come" tabindex="0">
+    <ol aria-label="Pieces to come">
       for i, piece in play.game.pile key i {
-        <li aria-label={piece_name(piece)} data-tip={piece_name(piece)}>
+        <li
+          id="to-come-{i}"
+          tabindex={if i == 0 { 0 } else { -1 }}
+          aria-label={piece_name(piece)}
+          data-tip={piece_name(piece)}
+          on.keydown={step_from(i, event)}
+        >
           <PiecePicture piece={piece}/>
         </li>
       }

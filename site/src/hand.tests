@@ -1,4 +1,6 @@
 import test_tabs { css, open_tab, role, wait }
+import ./rules/helpers { played }
+import ./steps { open_saved }
 
 with test_tabs
 
@@ -12,4 +14,21 @@ test "the keyboard finds out the name of a piece to come, as the mouse does" {
   tab.press_in("Discard", "tab")
   wait(1s)
   expect tab.texts(role(:tooltip)) == ["Ditch"]
+}
+
+test "the arrows name every piece to come, even those that didn't fit on the line" {
+  tab = open_saved(played(:fox_country, ""))
+  tab.press_in("Discard", "tab")
+  var names = List<Text>()
+  for _ in 0..9 {
+    wait(1s)
+    names.append(tab.texts(role(:tooltip)))
+    tab.press("right")
+  }
+
+  expect tab.bounding_box(css(".pile li:last-child")).overlaps(tab.bounding_box(css(".pile ol")))
+  expect names == [
+    "Ditch", "Wall and creep hole", "Ditch and low gap", "Wall and gate", "Stone wall",
+    "Wall and stile", "Ditch", "Creep hole", "Ditch",
+  ]
 }
