@@ -16,6 +16,8 @@ pub type Game {
 }
 
 pub fn Game.new(take highland: Highland, pieces: [Piece]) -> Game {
+  claim result.hand + result.pile == pieces and result.hand.size == min(hand_size, pieces.size)
+
   dealt = min(hand_size, pieces.size)
   Game { highland, hand: pieces[..dealt], pile: pieces[dealt..] }
 }
@@ -43,6 +45,18 @@ pub fn Game.try_laying(self, slot: Int, placement: Placement) -> Highland {
 pub fn Game.play(edit self, move: Move) {
   claim if fails { identical(self, old self) }
   claim if succeeds and move is not :finish { @pieces_left() == old @pieces_left() - 1 }
+
+  // Only the chosen piece is used up, and the first of the pile is dealt into its place.
+  spec held = old @hand
+  spec to_come = old @pile
+  claim if succeeds and move is :lay(slot, _) | :discard(slot) {
+    dealt = min(1, to_come.size)
+    @hand == held[..slot] + to_come[..dealt] + held[slot + 1..] and @pile == to_come[dealt..]
+  }
+
+  // The player is never stuck, since any piece in the hand can be discarded, and any game finished.
+  claim if move is :discard(slot) { succeeds == (0 <= slot < held.size) }
+  claim if move is :finish { succeeds == not held.is_empty() and @is_over() }
 
   // Laying a piece does just what trying it showed, and no other move touches the land.
   claim if succeeds {
