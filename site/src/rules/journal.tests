@@ -1,4 +1,6 @@
+import ./grid { Corner }
 import ./helpers { played }
+import ./pieces { Placement, Pose, Turns }
 
 test "there's no best score until every herd has settled" {
   expect played(:fox_country, "- 2,3,2 1,2,2 - 2,2,0 - - - - 4,2,1").best.is_empty()
@@ -15,4 +17,75 @@ test "a higher total replaces the best score" {
   journal.best["first_fold"] = 113
   journal.play(:first_fold, :finish)
   expect journal.best.get("first_fold") == 114
+}
+
+// These keep the pieces near First Fold's herd. A fourth slot is one that no hand has.
+type Slot = Int where 0 <= it <= 3
+type Column = Int where 3 <= it <= 6
+type Row = Int where 2 <= it <= 5
+
+type Step =
+  | lay(Slot, Column, Row, Turns)
+  | discard(Slot)
+  | finish
+  | undo
+  | start_over(u32?)
+  | reload
+  | cross
+
+type Steps = List<Step> where it.size <= 12
+
+// A plain model keeps every game that a hillside has been through, and never plays a move twice.
+data History { place: Hillside, games: List<Game>, best: Int? = none }
+
+fn History.now(self) -> Game { @games[@games.size - 1] }
+
+fn play_in_both(edit journal: Journal, edit model: History, move: Move) {
+  var next = model.now()
+  next.play(move) catch _ {
+    expect journal.play(model.place, move) fails _
+    return
+  }
+
+  journal.play(model.place, move)
+  model.games.push(next)
+  score = score_of(next.highland)
+  if score.is_every_herd_settled() and score.total() > (model.best else -1) {
+    model.best = score.total()
+  }
+}
+
+test "the journal agrees with a plain history of games" (steps: Steps) {
+  var journal = Journal {}
+  var models =
+    [Hillside.first_fold, :vicuna_pass].map(place => History { place, games: [place.deal()] })
+
+  // Random pieces seldom settle a herd, so every run begins by building a pen.
+  pen: List<Step> = [
+    :lay(2, 6, 2, 1), :lay(0, 4, 4, 2), :lay(0, 4, 2, 0), :lay(1, 3, 3, 0), :lay(0, 4, 2, 3),
+  ]
+  for step in pen + steps {
+    edit model = models[Int(journal.hillside)]
+    match step {
+      :lay(slot, x, y, turns) => {
+        placement = Placement { top_left: Corner { x, y }, pose: Pose { turns } }
+        play_in_both(edit journal, edit model, :lay(slot, placement))
+      }
+      :discard(slot) => play_in_both(edit journal, edit model, :discard(slot))
+      :finish => play_in_both(edit journal, edit model, :finish)
+      :undo => {
+        journal.undo(model.place)
+        if model.games.size > 1 { model.games.pop() }
+      }
+      :start_over(seed) => {
+        journal.start_over(model.place, seed)
+        model.games = [model.place.deal(seed: seed)]
+      }
+      :reload => journal = json.decode<Journal>(json.encode(journal))
+      :cross => journal.hillside = models[1 - Int(journal.hillside)].place
+    }
+
+    expect journal.game() == models[Int(journal.hillside)].now()
+    for kept in models { expect journal.best.get(kept.place.name) == kept.best }
+  }
 }
