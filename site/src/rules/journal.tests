@@ -19,6 +19,17 @@ test "a higher total replaces the best score" {
   expect journal.best.get("first_fold") == 114
 }
 
+const sample_save: Str = embed "sample_save.json"
+
+// A shuffled game is saved as its seed, so a change to how Stet shuffles would garble every one.
+test "an earlier save still gives the games that were played, shuffled or not" {
+  journal = json.decode<Journal>(sample_save)
+  expect score_of(journal.game().highland).total() == 114 and journal.best.get("first_fold") == 114
+
+  pass = journal.game_on(:vicuna_pass)
+  expect pass.is_over() and score_of(pass.highland).total() == 24
+}
+
 // These keep the pieces near First Fold's herd. A fourth slot is one that no hand has.
 type Slot = Int where 0 <= it <= 3
 type Column = Int where 3 <= it <= 6
