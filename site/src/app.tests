@@ -33,6 +33,27 @@ test "everyone on the hillside is drawn" {
   expect tab.texts(css("#map .flag")) == ["5"]
 }
 
+// The column and row under the middle of each of these drawings.
+fn places_of(tab: BrowserTab, selector: Str) -> List<(F64, F64)> {
+  map = tab.bounding_box(css("#map"))
+  scale = 840.0 / map.width
+  tab.bounding_boxes(css("#map {selector}")).map(
+    box => (
+      (((box.x + box.width / 2.0 - map.x) * scale - 24.0) / 72.0).floor(),
+      (((box.y + box.height / 2.0 - map.y) * scale - 104.0) / 72.0).floor(),
+    )
+  )
+}
+
+test "everyone is drawn on the square that their route to water starts from" {
+  tab = open_saved(played(:whole_mountain, ""))
+  expect places_of(tab, ".fold") == [(2.0, 1.0), (8.0, 1.0), (1.0, 5.0), (8.0, 5.0)]
+  expect places_of(tab, "[data-species=vicuna]") == [(5.0, 0.0), (10.0, 3.0)]
+  expect places_of(tab, "[data-species=viscacha]") == [(6.0, 2.0), (4.0, 6.0)]
+  expect places_of(tab, "[data-species=fox]") == [(0.0, 3.0)]
+  expect places_of(tab, "[data-species=herder]") == [(3.0, 2.0), (7.0, 4.0)]
+}
+
 test "the busiest hillside fits a phone" {
   tab = open_saved(played(:whole_mountain, ""))
   tab.resize(360, 740)

@@ -1,3 +1,4 @@
+import ../rules/grid { square_at }
 import ../rules/helpers { played }
 import ../rules/score { score_of }
 
@@ -6,4 +7,19 @@ test "herds that share a pasture don't stand on each other's tufts" {
   herds = score_of(highland).herds
   spots = spots_of(0, herds, highland.land) + spots_of(1, herds, highland.land)
   expect Set.of(spots).size == 6 + 4
+}
+
+fn square_under(feet: Point) -> Square { square_at((feet.x - 24) / 72, (feet.y - 104) / 72) }
+
+test "a settled herd stands on its own tufts, and a restless one in its fold" {
+  highland = played(:fox_country, "- 2,3,2 1,2,2 - 2,2,0 - - - - 4,2,1").game().highland
+  herds = score_of(highland).herds
+  grazed = spots_of(0, herds, highland.land).map(square_under)
+  expect grazed.size == 6
+  for square in grazed {
+    expect herds[0].pasture.range.has(square)
+    expect grazed.count(other => other == square) <= highland.land.ground[square].tufts
+  }
+
+  expect spots_of(1, herds, highland.land).map(square_under) == List.filled(7, square_at(7, 3))
 }
