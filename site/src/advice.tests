@@ -36,6 +36,7 @@ test "the forecast is what laying the piece then does" {
   build_most_of_a_pen(tab)
   aim(tab, 4.5, 2.5)
   expect tab.texts(css(".advice")) == ["Red herd would settle. You'd gain 33 points."]
+  expect tab.count(css(".tone-good")) == 1
   expect tab.texts(css(".total")) == ["69 points"]
   lay(tab, 4.5, 2.5)
   expect tab.texts(css(".total")) == ["102 points"]
@@ -61,6 +62,7 @@ test "the forecast warns of a wall across the pass" {
 
   // A range of 60 squares would become one of 24.
   expect tab.texts(css(".advice")) == ["The vicuñas would be parted. You'd lose 36 points."]
+  expect tab.count(css(".tone-bad")) == 1
 }
 
 test "the forecast names the herd that would settle, and only that herd then does" {
@@ -82,4 +84,13 @@ test "the forecast warns of a gate that would let a herd out" {
   tab.click("Wall and gate")
   aim(tab, 2.5, 1.5)
   expect tab.texts(css(".advice")) == ["Red herd would get loose."]
+}
+
+test "with no piece aimed, the line tells this hillside's story, or explains the lens" {
+  tab = open_saved(played(:fox_country, ""))
+  expect tab.has_text(css(".advice"), "A ditch lets the fox in too.")
+  tab.click("Fox")
+  expect tab.has_text(css(".advice"), "the shortest way to water.")
+  tab.click("Herder")
+  expect tab.has_text(css(".advice"), "the shortest way to each fold.")
 }

@@ -93,3 +93,12 @@ test "a finished hillside stays if the player thinks better of playing again" {
   tab.click("Cancel")
   expect tab.is_visible("You scored 102, and your best here is 102.")
 }
+
+test "the result tells this game's score from the best, and gives a verdict by its stars" {
+  journal = played(:first_fold, "4,2,0 4,4,2,f 4,2,1,f 5,3,2,f 9,6,0 -")
+  expect open_saved(journal).is_visible("You scored 113, and your best here is 114.")
+
+  tab = open_with_a_pen()
+  tab.click("Finish")
+  expect tab.texts(css(".ending h2")) == ["Every herd is home"]
+}

@@ -23,3 +23,10 @@ test "the hand says who the held piece lets through" {
   tab.click("Wall and stile")
   expect tab.is_visible("A stile lets herders through.")
 }
+
+test "the guide gives the points that the score's own tests expect" {
+  tab = open_tab("/")
+  tab.click("How to play")
+  expect tab.texts(css("dialog li b")) == ["5", "10", "15", "8", "1", "1"]
+  expect tab.has_text(css(".halves"), "less 2 for each spare tuft")
+}

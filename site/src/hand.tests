@@ -32,3 +32,16 @@ test "the arrows name every piece to come, even those that didn't fit on the lin
     "Wall and stile", "Ditch", "Creep hole", "Ditch",
   ]
 }
+
+test "a piece keeps its turn while it's held, and the next is picked up as it's shown" {
+  tab = open_tab("/")
+  first_span = css(".slot:nth-child(2) svg > g:first-of-type")
+  as_dealt = tab.attribute(first_span, "transform")
+  tab.click("Turn")
+  tab.click("Wall and stile")
+  expect tab.attribute(first_span, "transform") == as_dealt
+
+  tab.click("Turn")
+  tab.click("Wall and stile")
+  expect tab.attribute(first_span, "transform") != as_dealt
+}

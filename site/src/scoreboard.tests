@@ -73,3 +73,9 @@ test "a fold is fox-proof behind a gate, and not behind a ditch" {
   ditched = open_saved(played(:fox_country, "- 2,3,2 1,2,2 - 2,2,0 - - - - 4,2,1"))
   expect ditched.texts(css(".herd-red .reason")).last() == "Fox gets in +0"
 }
+
+test "each loose herd asks for its own tufts, though they share the open hillside" {
+  tab = open_saved(played(:vicuna_pass, ""))
+  expect tab.texts(css(".reason"))[..2]
+    == ["Needs an enclosure with water and 6 tufts", "Needs an enclosure with water and 4 tufts"]
+}
