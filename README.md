@@ -9,9 +9,20 @@ It's a web page of HTML and SVG, written in Stet. Stet's pages are experimental,
     stet prove          # proves the claims
     stet release        # writes the site to site/dist
 
+## Open questions for the owner
+
+The spec doesn't settle these. Each says what the game does today.
+
+1. **May a wall cut off a grazing alpaca?** A herd counts as being at its fold, though a settled one is drawn out on its tufts. So a wall between those alpacas and their pool is accepted, and they go back to the fold through it. Refusing it would follow the picture, but would often stop a player from trimming a pasture.
+2. **Is a herd fox-proof if the fox can reach its pasture?** Yes, so long as the fox can't reach the fold. The stricter rule would need new targets on the hillsides that have a fox.
+3. **Should the rim work both ways?** An alpaca can stray off the map, but nobody can come in or go round that way. So a ditch on the rim keeps the fox out, and a stile there is no use.
+4. **Should there be a way back from Shuffle?** Starting over keeps the shuffled order, so the deal as written can't be played again.
+5. **Should a damaged save be salvaged, or reported?** One that can't be read gives a new game on every hillside, with no best scores and no message, though the browser keeps its text. A saved move that the rules refuse is skipped, so later moves may lay other pieces, and one Undo does nothing that shows. Only a save that was edited, or written by a different version, can do either.
+6. **May a browser that's killed lose the last minute of moves?** It can. Stet has storage that outlasts a crash, but today's saves would have to be moved there, and a rollback wouldn't find them.
+
 ## Playing
 
-Choose one of your three pieces, turn or flip it, and click the map to lay it. With a finger, drag it into place and press "Lay it here". With a keyboard, tab to the map and use the arrows and Enter. The line under the map says what a piece would do before you lay it. Choose an animal above the map to tint the land as that animal knows it. Any move can be undone, and the browser keeps each hillside's game and best score.
+Choose one of your three pieces, turn or flip it, and click the map to lay it. With a finger or a pen, drag it into place and press "Lay it here". With a keyboard, tab to the map and use the arrows and Enter. The line under the map says what a piece would do before you lay it. Choose an animal above the map to tint the land as that animal knows it. Any move can be undone. Starting over can't, so it asks first. The browser keeps each hillside's game and best score, and all of its tabs play the same game.
 
 ## The rules
 
@@ -36,8 +47,9 @@ A new piece replaces whatever is under it. Points come from settled herds, snug 
 
 **Water and moves**
 
-- On every highland that the program can hold, everyone has a route to water. A piece that fits on the map is refused only if it would break that, and those who are listed as thirsty are just those who'd be cut off.
-- A refused move changes nothing. Laying or discarding uses up one piece, laying changes only the edges that the piece covers, and no move shifts or removes a creature.
+- On every highland that the program can hold, everyone has a route from home to water. A piece that fits on the map is refused only if it would break that, and those who are listed as thirsty are just those who'd be cut off.
+- A refused move changes nothing. Laying changes only the edges that the piece covers, and no move takes a creature away or changes its home.
+- Laying or discarding uses up just the chosen piece, and the first of the pile takes its place. Any piece in the hand can be discarded, and any game that isn't over can be finished.
 
 **The score**
 
@@ -47,7 +59,8 @@ A new piece replaces whatever is under it. Points come from settled herds, snug 
 
 **Saved games**
 
-- A move that's accepted is added to its hillside's list, undoing drops just the last one, and starting over empties the list. None of them lowers a best score or touches another hillside.
+- A move that's accepted is added to its hillside's list, undoing drops just the last one, and starting over empties the list. None of them lowers a best score or touches any hillside but the one that it's given.
+- The page never starts a hillside over until the player has said yes.
 
 Finding ranges, rooms and routes, checking for water, and judging the herds and wild ranges are proved to end and never to panic. The other claims hold for calls that return.
 
@@ -60,9 +73,10 @@ The proofs stop at these.
 - The order of the deal.
 - How many points each thing is worth, their total, the second and third stars, and when a new best score is recorded.
 - That three stars can be won on each hillside, by playing a plan that does it. That's for the deal as written. A shuffle has the same pieces, but its order may put three stars out of reach.
-- Keeping the moves in the browser, playing them again to get the game back, and two tabs playing one game.
+- Keeping the moves in the browser, and playing them again to get the game back. Generated runs of moves are compared with a plain history of games, which also checks that a legal move is accepted and that a best score was really reached. A sample save checks that a seed still gives the same shuffle.
+- That two tabs play one game, and that each control acts on the hillside that its own tab showed.
 - That each lens and floor plan asks for its own species' rooms, and draws them in the right place. The tests read back all five species' tints, outlines and door arrows on a hillside where no two have the same range, and their tracks too.
-- Everything else that the page draws and says, and its pointer, touch and keyboard controls.
+- Everything else that the page draws and says, and its pointer, touch and keyboard controls. The tests' browser has no pen, so a pen's events are written out by hand.
 
 ## What's checked as it runs
 
@@ -78,7 +92,7 @@ The proofs stop at these.
 
 A game is saved as its moves, so changing a hillside's map or deal changes the games that people have saved on it.
 
-The page uses Stet's look, icons, dialog, tabs, tooltips, shortcuts and data table. It leaves three parts that might have fitted:
+The page uses Stet's look, icons, dialog, tabs, tooltips, shortcuts, list keys and data table. It leaves three parts that might have fitted:
 
 - extra/undo, since undoing is just dropping the last saved move, which also works after a reload.
 - widgets/toasts, since a warning has to show before a piece is laid, and go as soon as it's moved.
