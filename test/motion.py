@@ -1,0 +1,118 @@
+#!/usr/bin/env python3
+"""No alpaca is ever seen crossing a crag, or any barrier but a gate.
+
+A page test skips to the end of each animation, so this watches the built site's frames instead.
+"""
+import os
+import pathlib
+import signal
+import sys
+
+HELPERS = pathlib.Path(__file__).parent / "motion"
+sys.dont_write_bytecode = True
+sys.path.insert(0, str(HELPERS))
+from browser import find_chromium, open_site
+
+# These are the three-star plans of site/src/rules/hillsides.tests, and their totals.
+PLANS = {
+    "first_fold": ("4,2,0 4,4,2,f 4,2,1,f 5,3,2,f - -", 114),
+    "fox_country": ("""
+        7,2,1 2,3,2 7,3,1 6,1,0,f 2,2,0 8,1,2,f 1,2,1,f - 1,2,3,f 4,2,3,f 7,3,3,f 6,2,3,f""", 220),
+}
+
+
+def moves_of(hillside):
+    """Each word of the plan, with the place in the hand that its piece has by then."""
+    words = PLANS[hillside][0].split()
+    hand, pile = [0, 1, 2], list(range(3, len(words)))
+    for piece, word in enumerate(words):
+        slot = hand.index(piece)
+        yield slot, word
+        hand[slot:slot + 1], pile = pile[:1], pile[1:]
+
+
+class Player:
+    def __init__(self, tab):
+        self.tab, self.faults, self.doing = tab, [], ""
+
+    def act(self, code):
+        for obstacle in self.tab.run(f"{code}.then(rest)"):
+            self.faults.append(f"{self.doing}: an alpaca crossed {obstacle} after {code}")
+
+    def use(self, slot, word):
+        self.act(f"use({slot}, '{word}')")
+
+    def press(self, label):
+        self.act(f"click('button', '{label}')")
+
+    def open_afresh(self, hillside):
+        self.act("click('.chooser')")
+        self.act(f"click('.hillside-{hillside}')")
+        if self.tab.run("all('button:enabled').some((it) => it.textContent == 'Start over')"):
+            self.press("Start over")
+            self.press("Take it down")
+
+    def total(self):
+        return self.tab.run("parseInt(all('.total')[0].textContent)")
+
+    def squares_grazed(self):
+        return [tuple(square) for square in self.tab.run("squaresGrazed()")]
+
+
+def a_wall_shuts_two_alpacas_in(player):
+    player.open_afresh("first_fold")
+    for move in list(moves_of("first_fold"))[:4]:
+        player.use(*move)
+    assert player.total() == 114 and {(4, 2), (5, 2)} <= set(player.squares_grazed())
+
+    player.use(1, "4,3,0")
+    assert player.total() == 67 and player.squares_grazed() == [(4, 3)] * 5
+
+
+def a_ditch_trims_a_pasture(player):
+    player.open_afresh("first_fold")
+    for move in [(2, "6,2,1"), (0, "4,4,2"), (0, "4,2,0"), (1, "3,3,0"), (0, "4,2,3")]:
+        player.use(*move)
+    assert player.total() == 102 and (5, 2) in player.squares_grazed()
+
+    player.use(0, "5,2,2")
+    assert player.total() == 104
+    assert player.squares_grazed() == [(4, 2), (4, 3), (4, 3), (5, 3), (5, 4)]
+
+
+def fox_country_is_played_and_undone(player):
+    player.open_afresh("fox_country")
+    for move in moves_of("fox_country"):
+        player.use(*move)
+    assert player.total() == 220
+
+    for _ in moves_of("fox_country"):
+        player.press("Undo")
+    assert player.squares_grazed() == [(1, 2)] * 6 + [(7, 3)] * 7
+
+
+def main():
+    chromium = find_chromium()
+    if not chromium:
+        return pathlib.Path(os.environ["SKIP_FILE"]).write_text("There's no Chromium.")
+
+    signal.signal(signal.SIGALRM, lambda *_: sys.exit("The page never came to rest."))
+    signal.alarm(600)
+    with open_site(chromium, os.environ["SITE"]) as tab:
+        motion_on = {"name": "prefers-reduced-motion", "value": "no-preference"}
+        tab.call("Emulation.setEmulatedMedia", features=[motion_on])
+        tab.run((HELPERS / "watcher.js").read_text() + "null")
+        player = Player(tab)
+        for case in [
+            a_wall_shuts_two_alpacas_in,
+            a_ditch_trims_a_pasture,
+            fox_country_is_played_and_undone,
+        ]:
+            player.doing = case.__name__.replace("_", " ")
+            case(player)
+
+    if player.faults:
+        sys.exit("\n".join(player.faults))
+
+
+main()
