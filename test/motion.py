@@ -5,6 +5,7 @@ A page test skips to the end of each animation, so this watches the built site's
 """
 import os
 import pathlib
+import random
 import signal
 import sys
 
@@ -16,8 +17,18 @@ from browser import find_chromium, open_site
 # These are the three-star plans of site/src/rules/hillsides.tests, and their totals.
 PLANS = {
     "first_fold": ("4,2,0 4,4,2,f 4,2,1,f 5,3,2,f - -", 114),
+    "vicuna_pass": ("- 4,2,3,f 6,4,1,f 8,4,3 - - 5,2,1 5,4,2,f 6,2,1,f -", 149),
+    "viscacha_rocks": ("""
+        7,3,0 6,0,2,f 6,1,3,f 6,6,2,f 9,0,1 6,5,1,f 5,5,3 3,1,0,f 5,6,1 2,1,1 4,1,1,f 6,3,0,f
+        2,2,2,f""", 240),
     "fox_country": ("""
         7,2,1 2,3,2 7,3,1 6,1,0,f 2,2,0 8,1,2,f 1,2,1,f - 1,2,3,f 4,2,3,f 7,3,3,f 6,2,3,f""", 220),
+    "dry_season": ("""
+        1,1,3,f 8,4,2 2,2,2,f 4,6,2 3,4,0 3,1,2,f - 6,4,3,f 7,3,0 7,2,0,f 3,4,1 7,3,0 10,2,1
+        1,1,0 7,4,1,f 3,5,3,f 7,3,3,f""", 241),
+    "whole_mountain": ("""
+        9,0,0 8,0,1,f 1,5,3 8,2,2 1,0,0,f 2,5,0 8,5,2,f 1,2,2,f 10,4,1,f 1,7,2,f 8,3,2 3,0,1,f
+        7,4,2,f 8,5,0,f 11,5,1,f 8,6,0 8,1,1,f - 3,5,1 3,1,0,f""", 314),
 }
 
 
@@ -37,7 +48,7 @@ class Player:
 
     def act(self, code):
         for obstacle in self.tab.run(f"{code}.then(rest)"):
-            self.faults.append(f"{self.doing}: an alpaca crossed {obstacle} after {code}")
+            self.faults.append(f"{self.doing}: an alpaca crossed {obstacle} after {code[:40]}")
 
     def use(self, slot, word):
         self.act(f"use({slot}, '{word}')")
@@ -55,8 +66,20 @@ class Player:
     def total(self):
         return self.tab.run("parseInt(all('.total')[0].textContent)")
 
+    def hand_size(self):
+        return self.tab.run("all('.slot').length")
+
+    def save(self):
+        return self.tab.run("localStorage.getItem(saveKey)")
+
     def squares_grazed(self):
         return [tuple(square) for square in self.tab.run("squaresGrazed()")]
+
+
+def the_watcher_knows_a_crag(player):
+    player.open_afresh("first_fold")
+    crossed = player.tab.run("obstacleBetween([0.2, 2.5], [2.5, 0.2], obstacles())")
+    assert crossed == "the crag at (0.5, 1.5)"
 
 
 def a_wall_shuts_two_alpacas_in(player):
@@ -91,6 +114,34 @@ def fox_country_is_played_and_undone(player):
     assert player.squares_grazed() == [(1, 2)] * 6 + [(7, 3)] * 7
 
 
+def every_hillside_is_played_with_slips(player):
+    """Random pieces are laid among the grazing herds and undone, on the way to three stars."""
+    chance = random.Random(1)
+    player.tab.call("Animation.setPlaybackRate", playbackRate=8)
+    saves = []
+    for hillside, (_, total) in PLANS.items():
+        player.open_afresh(hillside)
+        for move in moves_of(hillside):
+            if player.tab.run("all('#map .settled').length"):
+                x, y = chance.choice(player.squares_grazed())
+                before = player.save()
+                player.use(chance.randrange(player.hand_size()), f"{x},{y},{chance.randrange(4)}")
+                if player.save() == before:
+                    player.press("Discard")  # It was refused, and is still held as it was turned.
+                saves.append((player.save(), player.total()))
+                player.press("Undo")
+            player.use(*move)
+
+        assert player.total() == total
+        saves.append((player.save(), player.total()))
+        player.open_afresh(hillside)
+
+    # Another tab can take this one from any game to any other, on the same hillside or not.
+    for save, total in saves + chance.sample(saves, 10):
+        player.act(f"hearOf({save!r})")
+        assert player.total() == total
+
+
 def main():
     chromium = find_chromium()
     if not chromium:
@@ -104,9 +155,11 @@ def main():
         tab.run((HELPERS / "watcher.js").read_text() + "null")
         player = Player(tab)
         for case in [
+            the_watcher_knows_a_crag,
             a_wall_shuts_two_alpacas_in,
             a_ditch_trims_a_pasture,
             fox_country_is_played_and_undone,
+            every_hillside_is_played_with_slips,
         ]:
             player.doing = case.__name__.replace("_", " ")
             case(player)

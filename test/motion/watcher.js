@@ -101,4 +101,12 @@ async function use(slot, word) {
   press("Enter");
 }
 
+const saveKey = "walls-with-small-doors";
+
+// This is how the page finds out what another tab has saved.
+async function hearOf(save) {
+  localStorage.setItem(saveKey, save);
+  dispatchEvent(new StorageEvent("storage", { key: saveKey, newValue: save, storageArea: localStorage }));
+}
+
 watch();
