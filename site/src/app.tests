@@ -1,4 +1,4 @@
-import test_tabs { BrowserTab, css, open_blank_tab, open_tab }
+import test_tabs { BrowserTab, css, open_blank_tab, open_tab, wait }
 import ./drawn { squares_patched }
 import ./rules/grid { square_at }
 import ./rules/helpers { played }
@@ -31,6 +31,14 @@ test "everyone on the hillside is drawn" {
   expect tab.count(css("#map [data-species=vicuna] .animal")) == 2
   expect tab.count(css("#map [data-species=herder] .animal")) == 1
   expect tab.texts(css("#map .flag")) == ["5"]
+}
+
+test "a herd that has moved is drawn just once, however quickly it was sent back and forth" {
+  tab = open_saved(played(:first_fold, "4,2,0 4,4,2,f 4,2,1,f 5,3,2,f"))
+  wait(each(0s, 300ms, 1s))
+  tab.click("Undo")
+  wait(1s)
+  expect tab.count(css("#map .herd .animal")) == 5 and tab.count(css(".leaving, .arriving")) == 0
 }
 
 // The column and row under the middle of each of these drawings.

@@ -18,7 +18,12 @@
 .bubble { fill: #fff }
 .drop { fill: #46a5c4; stroke: none }
 
+.leaving { opacity: 0; visibility: hidden }
+
 @media (prefers-reduced-motion: no-preference) {
-  .animal { transition: translate calc(0.9s + var(--beat) * 0.08s) ease-in-out }
+  .leaving { transition: opacity 0.3s, visibility 0.3s }
+  .arriving { animation: fade-in 0.5s 0.3s backwards }
   .stance { transition: scale 0.9s }
 }
+
+@keyframes fade-in { from { opacity: 0 } }

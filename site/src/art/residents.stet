@@ -58,7 +58,7 @@ view Herd(index: Int, herd: HerdScore, spots: List<Point>) {
     <circle class="fold" r="27" transform="translate({middle_of(herd.herd.home).text()})"/>
     for i, spot in spots key i {
       <g style.--fleece={fleeces[(i + index) % fleeces.size]}>
-        <Animal species={:alpaca} feet={spot} seed={herd.herd.home + i}/>
+        <Alpaca feet={spot} seed={herd.herd.home + i}/>
       </g>
     }
     <g class="flag" transform="translate({middle_of(herd.herd.home).plus(-21, -11).text()})">
@@ -69,13 +69,37 @@ view Herd(index: Int, herd: HerdScore, spots: List<Point>) {
   </g>
 }
 
+// This is how long residents.css takes to fade an alpaca out and in.
+const fade_time = 800ms
+
+// A wall may stand between an alpaca's old spot and its new one, so no figure is ever moved. One
+// fades out where it stood, and then another fades in.
+view Alpaca(feet: Point, seed: Int) {
+  var stood = feet
+  live spots: List<Point> = if @stood == feet { [feet] } else { [@stood, feet] }
+
+  task arrive {
+    run while @stood != feet
+    restart on feet
+
+    await sleep(fade_time)
+    @stood = feet
+  }
+
+  for spot in @spots key spot {
+    <g class.leaving={spot != feet} class.arriving={spot != @stood}>
+      <Animal species={:alpaca} feet={spot} seed={seed}/>
+    </g>
+  }
+}
+
 view Animal(species: Species, feet: Point, seed: Int) {
   <g class="animal" style.translate="{feet.x}px {feet.y}px" style.--beat="{seed % 11}">
     <g class="stance" class.facing-left={seed % 3 == 1}><Figure species={species}/></g>
   </g>
 }
 
-// A restless herd huddles in its fold. Once it settles, each alpaca walks to a tuft of its own.
+// A restless herd huddles in its fold. Once it settles, each alpaca goes to a tuft of its own.
 fn spots_of(index: Int, herds: [HerdScore], land: Land) -> List<Point> {
   (herd, pasture) = (herds[index].herd, herds[index].pasture)
   if not pasture.is_settled() {
