@@ -88,7 +88,7 @@ def a_wall_shuts_two_alpacas_in(player):
         player.use(*move)
     assert player.total() == 114 and {(4, 2), (5, 2)} <= set(player.squares_grazed())
 
-    player.use(1, "4,3,0")
+    player.use(0, "4,3,0")
     assert player.total() == 67 and player.squares_grazed() == [(4, 3)] * 5
 
 
