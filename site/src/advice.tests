@@ -86,6 +86,35 @@ test "the forecast warns of a gate that would let a herd out" {
   expect tab.texts(css(".advice")) == ["Red herd would get loose."]
 }
 
+const snug_pen = "4,2,0 4,4,2,f 4,2,1,f 5,3,2,f"
+
+test "a wall that shuts grazing alpacas off from their fold is announced, and accepted" {
+  tab = open_saved(played(:first_fold, snug_pen))
+  story = tab.texts(css(".advice"))
+  aim(tab, 2.0, 5.0)
+  expect tab.count(css(".held .section")) == 2 and tab.texts(css(".advice")) == story
+
+  aim(tab, 5.0, 3.0)
+  expect tab.texts(css(".advice")) == [
+    "Red herd would be called in first. Red herd would have too little grass. You'd lose 47 points.",
+  ]
+  expect tab.count(css(".tone-bad")) == 1
+  lay(tab, 5.0, 3.0)
+  expect tab.texts(css(".total")) == ["67 points"]
+}
+
+test "a herd can be called in for a piece that gains points" {
+  tab = open_tab("/")
+  build_most_of_a_pen(tab)
+  lay(tab, 4.5, 2.5)
+  hold(tab, 1, turns: 2)
+  aim(tab, 5.5, 2.5)
+  expect tab.texts(css(".advice.tone-good"))
+    == ["Red herd would be called in first. You'd gain 2 points."]
+  lay(tab, 5.5, 2.5)
+  expect tab.texts(css(".total")) == ["104 points"] and tab.count(css("#map .herd.settled")) == 1
+}
+
 test "with no piece aimed, the line tells this hillside's story, or explains the lens" {
   tab = open_saved(played(:fox_country, ""))
   expect tab.has_text(css(".advice"), "A ditch lets the fox in too.")
