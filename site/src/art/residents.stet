@@ -1,6 +1,6 @@
 // Everyone who lives on the hillside, standing where they belong.
 import ../rules/creatures { Species }
-import ../rules/grid { Square }
+import ../rules/grazing { Tuft, tufts_grazed }
 import ../rules/highland { Highland, Resident }
 import ../rules/land { Land }
 import ../rules/score { HerdScore }
@@ -109,16 +109,11 @@ fn spots_of(index: Int, herds: [HerdScore], land: Land) -> List<Point> {
     )
   }
 
-  sharing = herds[..index].filter(other => pasture.range.has(other.herd.home))
-  taken = sharing.sum(other => Int(other.herd.count))
-  spots = pasture.range.squares().flat_map(square => grazing_spots(square, land))
-  spots[taken..taken + herd.count]
+  tufts_grazed(index, herds, land).map(tuft => grazing_spot(tuft, land))
 }
 
-fn grazing_spots(square: Square, land: Land) -> List<Point> {
+fn grazing_spot(tuft: Tuft, land: Land) -> Point {
+  (square, place) = (tuft.square, tuft.place)
   tufts = Int(land.ground[square].tufts)
-  List.filled_by(
-    tufts,
-    i => middle_of(square).plus(i * 28 - (tufts - 1) * 14, 9 + wobble(square + i, 4)),
-  )
+  middle_of(square).plus(place * 28 - (tufts - 1) * 14, 9 + wobble(square + place, 4))
 }

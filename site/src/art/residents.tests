@@ -1,4 +1,4 @@
-import ../rules/grid { square_at }
+import ../rules/grid { Square, square_at }
 import ../rules/helpers { played }
 import ../rules/score { score_of }
 
