@@ -6,6 +6,7 @@ It's a web page of HTML and SVG, written in Stet. Stet's pages are experimental,
 
     stet run --watch    # serves it at http://127.0.0.1:8080, and needs Node 22.15 or later
     stet test           # runs the tests, some of them in Chromium
+    stet test --scripts # also watches the alpacas move, and needs Python 3
     stet prove          # proves the claims
     stet release        # writes the site to site/dist
 
@@ -13,7 +14,6 @@ It's a web page of HTML and SVG, written in Stet. Stet's pages are experimental,
 
 The spec doesn't settle these. Each says what the game does today.
 
-1. **May a wall cut off a grazing alpaca?** A herd counts as being at its fold, though a settled one is drawn out on its tufts. So a wall between those alpacas and their pool is accepted, and they go back to the fold through it. Refusing it would follow the picture, but would often stop a player from trimming a pasture.
 2. **Is a herd fox-proof if the fox can reach its pasture?** Yes, so long as the fox can't reach the fold. The stricter rule would need new targets on the hillsides that have a fox.
 3. **Should the rim work both ways?** An alpaca can stray off the map, but nobody can come in or go round that way. So a ditch on the rim keeps the fox out, and a stile there is no use.
 4. **Should there be a way back from Shuffle?** Starting over keeps the shuffled order, so the deal as written can't be played again.
@@ -29,6 +29,7 @@ Choose one of your three pieces, turn or flip it, and click the map to lay it. W
 1. **Each species' range comes from exactly the openings it can use.** A stone wall stops everyone. A ditch lets vicuñas and foxes through, a low gap viscachas and foxes, a creep hole viscachas, a stile herders, and a gate alpacas and herders. Nobody crosses a crag, everyone can wade, and routes stay on the map.
 2. **A herd settles only in an enclosure with water and a tuft of grass for every alpaca.** Herds in one enclosure need enough for all of them. Crags count as walls, but the rim of the map doesn't.
 3. **No piece may leave anyone without a route to water.** That includes the herders.
+4. **A herd lives at its fold, and is called in before a piece is laid.** So a piece may shut off a tuft where an alpaca is grazing, and the line under the map first says which herds it would call in. That costs nothing, and only the forecast gives the line its color. No alpaca is ever seen crossing what stops it, since it fades out where it was and in where it goes.
 
 A new piece replaces whatever is under it. Points come from settled herds, snug pastures, short walks for the herders, folds that the fox can't reach, and unbroken wild ranges. "How to play" has the numbers.
 
@@ -44,6 +45,7 @@ A new piece replaces whatever is under it. Points come from settled herds, snug 
 **Herds**
 
 - A herd is settled exactly when it can't get to a bare or gated stretch of the rim, can reach water, and can reach a tuft for every alpaca that shares its range. So no settled alpaca can step out of its pasture, and no tuft is promised to two alpacas.
+- A settled herd is given as many tufts to stand on as it has alpacas, all in its pasture. It counts as called in exactly when the new land leaves no way from its fold to one of them.
 
 **Water and moves**
 
@@ -76,6 +78,8 @@ The proofs stop at these.
 - Keeping the moves in the browser, and playing them again to get the game back. Generated runs of moves are compared with a plain history of games, which also checks that a legal move is accepted and that a best score was really reached. A sample save checks that a seed still gives the same shuffle.
 - That two tabs play one game, and that each control acts on the hillside that its own tab showed.
 - That each lens and floor plan asks for its own species' rooms, and draws them in the right place. The tests read back all five species' tints, outlines and door arrows on a hillside where no two have the same range, and their tracks too.
+- That each alpaca is drawn on a tuft of its own, and that the line under the map names the herds that would be called in.
+- That no alpaca is seen crossing a crag or a barrier. Page tests skip animations, so test/motion.py watches each frame in Chromium, through games on all six hillsides.
 - Everything else that the page draws and says, and its pointer, touch and keyboard controls. The tests' browser has no pen, so a pen's events are written out by hand.
 
 ## What's checked as it runs

@@ -4,8 +4,10 @@ import ./held
 import ./lenses
 import ./play
 import ./rules/creatures { Species }
-import ./rules/highland { Resident }
+import ./rules/grazing { is_called_in }
+import ./rules/highland { Highland, Resident }
 import ./rules/hillsides { story }
+import ./rules/land { Land }
 import ./rules/pasture { Pasture }
 import ./rules/score { Score, score_of }
 import ./words { listed, the_species }
@@ -16,7 +18,7 @@ data Remark { tone: Tone, text: Text }
 live remark = if not held.thirsty.is_empty() {
   Remark { tone: :bad, text: thirst_warning(held.thirsty) }
 } else if held.outcome is some(highland)
-    and forecast(play.score, score_of(highland)) is some(change) {
+    and preview(play.game.highland.land, play.score, highland) is some(change) {
   change
 } else if lenses.lens is :eyes_of(species) {
   Remark { tone: :calm, text: lens_caption(species) }
@@ -41,6 +43,21 @@ fn lens_caption(species: Species) -> Text {
 fn thirst_warning(thirsty: [Resident]) -> Text {
   cut_off = Species.all.filter(species => thirsty.any(resident => resident.species == species))
   "Not here: that would leave {listed(cut_off.map(the_species))} with no route to water."
+}
+
+// Calling a herd in costs nothing, so it leaves the tone to the forecast.
+fn preview(land: Land, score: Score, outcome: Highland) -> Remark? {
+  change = forecast(score, score_of(outcome))
+  var sentences = List<Text>()
+  for i in 0..score.herds.size {
+    if is_called_in(i, score.herds, land, outcome.land) {
+      sentences.push("{tassel_of(i).label} would be called in first.")
+    }
+  }
+
+  if change is some(told) { sentences.push(told.text) }
+  if sentences.is_empty() { return none }
+  Remark { tone: change?.tone else :calm, text: sentences.join(" ") }
 }
 
 // Returns none if the piece would make no difference yet.

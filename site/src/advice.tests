@@ -1,6 +1,8 @@
 import test_tabs { css, open_tab }
 import ./drawn { attributes }
-import ./rules/helpers { played }
+import ./rules/creatures { Barrier }
+import ./rules/helpers { played, ring, section }
+import ./rules/land { Section }
 import ./steps { aim, build_most_of_a_pen, hold, lay, open_saved }
 
 with test_tabs
@@ -113,6 +115,37 @@ test "a herd can be called in for a piece that gains points" {
     == ["Red herd would be called in first. You'd gain 2 points."]
   lay(tab, 5.5, 2.5)
   expect tab.texts(css(".total")) == ["104 points"] and tab.count(css("#map .herd.settled")) == 1
+}
+
+// With both ends of Vicuña Pass walled, two herds share 13 tufts. The red one grazes (5, 1), (6,
+// 1), (4, 2) and (5, 2), and the blue one (6, 3), (7, 3), (5, 4) and (6, 4).
+fn preview_in_the_pass(sections: [Section]) -> Remark? {
+  pass = played(:vicuna_pass, "4,2,1 - - - - - - 8,2,1").game().highland
+  preview(pass.land, score_of(pass), pass.with_sections(sections))
+}
+
+test "each herd that would be called in is named, in the scoreboard's order" {
+  divide = List.filled_by(5, i => section(6, 1 + i, :west, :ditch))
+  expect preview_in_the_pass(divide)?.text
+    == "Red herd would be called in first. Blue herd would be called in first. You'd gain 6 points."
+}
+
+test "only the herd whose alpaca is shut off is called in, by anything but a gate" {
+  (square, herd) = each(((6, 1), "Red herd"), ((7, 3), "Blue herd"))
+  barrier = each(Barrier.all)
+  text = preview_in_the_pass(ring(square, square, barrier))?.text else ""
+  expect text.starts_with("{herd} would be called in first.") == (barrier != :gate)
+  expect text.split_text("called in").list().size == if barrier == :gate { 1 } else { 2 }
+}
+
+test "nobody is called in from a tuft that's spare" {
+  expect preview_in_the_pass(ring((7, 5), (7, 5), :ditch))?.text == "You'd gain 4 points."
+}
+
+test "calling a herd in doesn't color a line that has no forecast" {
+  // The snugger pasture earns four points, and the vicuñas lose four squares.
+  expect preview_in_the_pass(ring((6, 1), (6, 1)) + ring((0, 5), (1, 6)))
+    == Remark { tone: :calm, text: "Red herd would be called in first." }
 }
 
 test "with no piece aimed, the line tells this hillside's story, or explains the lens" {

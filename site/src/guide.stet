@@ -34,6 +34,9 @@ view Rules() {
     <li>
       "A herd settles in an enclosure with water and a tuft of grass for each alpaca. Its flag marks its fold, and says how many there are."
     </li>
+    <li>
+      "A herd lives at its fold, and is called in before a piece is laid. So you may wall off the grass where it's grazing."
+    </li>
     <li>"Crags count as walls, but the rim of the map doesn't. Anyone can wade through a pool."</li>
     <li>"No piece may leave anyone without a route to water. Routes have to stay on the map."</li>
     <li>"Choose an animal above the map to see where it can go."</li>

@@ -30,3 +30,12 @@ test "the guide gives the points that the score's own tests expect" {
   expect tab.texts(css("dialog li b")) == ["5", "10", "15", "8", "1", "1"]
   expect tab.has_text(css(".halves"), "less 2 for each spare tuft")
 }
+
+test "the guide says that a herd is called in" {
+  tab = open_tab("/")
+  tab.click("How to play")
+  expect tab.has_text(
+    css(".halves"),
+    "A herd lives at its fold, and is called in before a piece is laid.",
+  )
+}
