@@ -1,4 +1,6 @@
+import json
 import test_tabs { BrowserTab, css, open_blank_tab, open_tab }
+import ./rules/helpers { played }
 
 with test_tabs
 
@@ -27,3 +29,24 @@ test "a save that can't be read is reported until the page next saves" {
 }
 
 test "a first visit has no notice" { expect notices(open_tab("/")) == [] }
+
+test "however a save is damaged, either its game is shown or the player is told" {
+  whole = json.encode(played(:first_fold, "4,2,0"))
+  saved = each(
+    whole,
+    "",
+    "null",
+    "[]",
+    whole[..1],
+    whole[..whole.size / 2],
+    whole[..whole.size - 1],
+    whole + "x",
+    whole.replace("first_fold", "lost_valley"),
+    whole.replace("lay", "dig"),
+    whole.replace(`"turns":0`, `"turns":4`),
+    whole.replace(`"x":4`, `"x":"4"`),
+  )
+  tab = open_with_text(saved)
+  expect tab.is_visible(if saved == whole { "5 left" } else { "6 left" })
+  expect notices(tab) == if saved == whole { [] } else { [unreadable] }
+}
