@@ -22,7 +22,7 @@ The spec doesn't settle these. Each says what the game does today.
 
 ## Playing
 
-Choose one of your three pieces, turn or flip it, and click the map to lay it. With a finger or a pen, drag it into place and press "Lay it here". With a keyboard, tab to the map and use the arrows and Enter. The line under the map says what a piece would do before you lay it. Choose an animal above the map to tint the land as that animal knows it. Any move can be undone. Starting over can't, so it asks first. The browser keeps each hillside's game and best score, and all of its tabs play the same game.
+Choose one of your three pieces, turn or flip it, and click the map to lay it. With a finger or a pen, drag it into place and press "Lay it here". With a keyboard, tab to the map and use the arrows and Enter. The line under the map says what a piece would do before you lay it. Choose an animal above the map to tint the land as that animal knows it. Any move can be undone. Starting over can't, so it asks first.
 
 ## The rules
 
@@ -32,6 +32,11 @@ Choose one of your three pieces, turn or flip it, and click the map to lay it. W
 4. **A herd lives at its fold, and is called in before a piece is laid.** So a piece may shut off a tuft where an alpaca is grazing, and the line under the map first says which herds it would call in. That costs nothing, and only the forecast gives the line its color. No alpaca is ever seen crossing what stops it, since it fades out where it was and in where it goes.
 
 A new piece replaces whatever is under it. Points come from settled herds, snug pastures, short walks for the herders, folds that the fox can't reach, and unbroken wild ranges. "How to play" has the numbers.
+
+## Saves
+
+- The browser keeps each hillside's game and best score, and all of its tabs play the same game.
+- A save that can't be read isn't salvaged. Every hillside starts afresh, and a notice says so until the page next saves.
 
 ## What's proved
 
@@ -76,6 +81,7 @@ The proofs stop at these.
 - How many points each thing is worth, their total, the second and third stars, and when a new best score is recorded.
 - That three stars can be won on each hillside, by playing a plan that does it. That's for the deal as written. A shuffle has the same pieces, but its order may put three stars out of reach.
 - Keeping the moves in the browser, and playing them again to get the game back. Generated runs of moves are compared with a plain history of games, which also checks that a legal move is accepted and that a best score was really reached. A sample save checks that a seed still gives the same shuffle.
+- That a save that can't be read is reported.
 - That two tabs play one game, and that each control acts on the hillside that its own tab showed.
 - That each lens and floor plan asks for its own species' rooms, and draws them in the right place. The tests read back all five species' tints, outlines and door arrows on a hillside where no two have the same range, and their tracks too.
 - That each alpaca is drawn on a tuft of its own, and that the line under the map names the herds that would be called in.

@@ -8,6 +8,7 @@ import ./hand { Hand }
 import ./keys
 import ./lenses { Lenses }
 import ./masthead { Masthead }
+import ./notices { Notices }
 import ./play
 import ./rules/journal { Journal }
 import ./scoreboard { Scoreboard }
@@ -27,6 +28,7 @@ view Page() {
         <Advice/>
       </div>
       <div class="sidebar">
+        <Notices/>
         if play.game.is_over() { <Ending/> } else { <Hand/> }
         <Scoreboard/>
       </div>

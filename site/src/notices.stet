@@ -1,1 +1,12 @@
 // What the player is told about a save that couldn't all be used.
+import ./play
+
+pub view Notices() {
+  if play.is_save_unreadable {
+    <Notice>"Your saved games couldn't be read, so you're starting afresh."</Notice>
+  }
+}
+
+view Notice(children: view()) {
+  <p class="notice alert warning" role="alert">children()</p>
+}

@@ -19,6 +19,7 @@ fn notices(tab: BrowserTab) -> List<Text> { tab.texts(css(".notice")) }
 test "a save that can't be read is reported until the page next saves" {
   tab = open_with_text(`{"hillside":`)
   expect notices(tab) == [unreadable] and tab.is_visible("6 left")
+  tab.press("ctrl+z")
   tab.reload()
   expect notices(tab) == [unreadable]
 
@@ -49,4 +50,11 @@ test "however a save is damaged, either its game is shown or the player is told"
   tab = open_with_text(saved)
   expect tab.is_visible(if saved == whole { "5 left" } else { "6 left" })
   expect notices(tab) == if saved == whole { [] } else { [unreadable] }
+}
+
+test "the notice stays if the new game couldn't be saved" {
+  tab = open_with_text("rubble")
+  tab.set_storage_full(true)
+  tab.click("Discard")
+  expect notices(tab) == [unreadable]
 }

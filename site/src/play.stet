@@ -7,6 +7,7 @@ import ./rules/score { score_of }
 
 live journal = storage.slot("walls-with-small-doors", Journal {})
 
+pub live is_save_unreadable = @journal.is_unreadable
 pub live hillside = @journal.value.hillside
 pub live game = @journal.value.game()
 pub live score = score_of(@game.highland)
@@ -22,6 +23,9 @@ pub fn make_move(move: Move) {
 }
 
 pub fn undo() {
+  // Its key works while its button is disabled, and mustn't save over anything then.
+  if not @has_moved { return }
+
   shown = @hillside
   @journal.change(it => it.undo(shown))
 }
