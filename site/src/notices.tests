@@ -1,11 +1,14 @@
 import json
 import test_tabs { BrowserTab, css, open_blank_tab, open_tab }
+import ./rules/game { Move }
 import ./rules/helpers { played }
+import ./rules/journal { Attempt, Journal }
 
 with test_tabs
 
 const key = "walls-with-small-doors"
 const unreadable = "Your saved games couldn't be read, so you're starting afresh."
+const cut_short = "Part of this game couldn't be replayed."
 
 fn open_with_text(saved: Str) -> BrowserTab {
   tab = open_blank_tab()
@@ -57,4 +60,52 @@ test "the notice stays if the new game couldn't be saved" {
   tab.set_storage_full(true)
   tab.click("Discard")
   expect notices(tab) == [unreadable]
+}
+
+// First Fold has these moves, and a best score of 114.
+fn open_with_moves(moves: List<Move>) -> BrowserTab {
+  var journal = Journal {}
+  journal.attempts["first_fold"] = Attempt { moves }
+  journal.best["first_fold"] = 114
+  open_with_text(json.encode(journal))
+}
+
+fn go_to(tab: BrowserTab, hillside: Str) {
+  tab.click(css(".chooser"))
+  tab.click(css(".hillside-{hillside}"))
+}
+
+test "a game stops before a refused move, and only its own hillside says so" {
+  tab = open_with_moves([:discard(0), :discard(7), :discard(0)])
+  expect tab.is_visible("5 left") and notices(tab) == [cut_short]
+  go_to(tab, "vicuna_pass")
+  tab.click("Discard")
+  expect notices(tab) == []
+  go_to(tab, "first_fold")
+  expect tab.is_visible("5 left") and notices(tab) == [cut_short]
+}
+
+test "a move, an undo or a fresh start acts on the game as shown, and drops the rest for good" {
+  (presses, left) = each(("Undo", 6), ("Discard", 4), ("Start over, Take it down", 6))
+  tab = open_with_moves([:discard(0), :discard(7), :discard(0)])
+  for press in presses.split_text(", ") { tab.click(press) }
+  for _ in 0..2 {
+    expect tab.is_visible("{left} left") and notices(tab) == []
+    expect tab.is_disabled("Undo") == (left == 6)
+    tab.reload()
+  }
+
+  tab.click("First Fold")
+  expect tab.is_visible("Best: 114")
+}
+
+test "a game whose first move is refused has nothing to undo" {
+  tab = open_with_moves([:discard(7), :discard(0)])
+  expect tab.is_visible("6 left") and notices(tab) == [cut_short] and tab.is_disabled("Undo")
+  tab.press("ctrl+z")
+  expect notices(tab) == [cut_short]
+
+  (presses, left) = each(("Discard", 5), ("Start over, Take it down", 6))
+  for press in presses.split_text(", ") { tab.click(press) }
+  expect tab.is_visible("{left} left") and notices(tab) == []
 }
