@@ -35,19 +35,25 @@ type Slot = Int where 0 <= it <= 3
 type Column = Int where 3 <= it <= 6
 type Row = Int where 2 <= it <= 5
 
-type Step =
-  | lay(Slot, Column, Row, Turns)
-  | discard(Slot)
-  | finish
-  | undo
-  | start_over(u32?)
-  | reload
-  | cross
+type Choice = lay(Slot, Column, Row, Turns) | discard(Slot) | finish
+type Choices = List<Choice> where it.size <= 4
+
+fn Choice.move(self) -> Move {
+  match self {
+    :lay(slot, x, y, turns) =>
+      :lay(slot, Placement { top_left: Corner { x, y }, pose: Pose { turns } })
+    :discard(slot) => :discard(slot)
+    :finish => :finish
+  }
+}
+
+// `write_in` adds moves to the save without asking the rules, as another version might.
+type Step = play(Choice) | write_in(Choices) | undo | start_over(u32?) | reload | cross
 
 type Steps = List<Step> where it.size <= 12
 
 // A plain model keeps every game that a hillside has been through, and never plays a move twice.
-data History { place: Hillside, games: List<Game>, best: Int? = none }
+data History { place: Hillside, games: List<Game>, best: Int? = none, is_cut_short: Bool = false }
 
 fn History.now(self) -> Game { @games[@games.size - 1] }
 
@@ -60,10 +66,18 @@ fn play_in_both(edit journal: Journal, edit model: History, move: Move) {
 
   journal.play(model.place, move)
   model.games.push(next)
+  model.is_cut_short = false
   score = score_of(next.highland)
   if score.is_every_herd_settled() and score.total() > (model.best else -1) {
     model.best = score.total()
   }
+}
+
+fn write_in_both(edit journal: Journal, edit model: History, move: Move) {
+  journal.attempts.get_or_insert(model.place.name, Attempt {}).moves.push(move)
+  var next = model.now()
+  next.play(move) catch _ { model.is_cut_short = true }
+  if not model.is_cut_short { model.games.push(next) }
 }
 
 test "the journal agrees with a plain history of games" (steps: Steps) {
@@ -72,25 +86,25 @@ test "the journal agrees with a plain history of games" (steps: Steps) {
     [Hillside.first_fold, :vicuna_pass].map(place => History { place, games: [place.deal()] })
 
   // Random pieces seldom settle a herd, so every run begins by building a pen.
-  pen: List<Step> = [
+  pen: List<Choice> = [
     :lay(2, 6, 2, 1), :lay(0, 4, 4, 2), :lay(0, 4, 2, 0), :lay(1, 3, 3, 0), :lay(0, 4, 2, 3),
   ]
-  for step in pen + steps {
+  for step in pen.map(choice => Step.play(choice)) + steps {
     edit model = models[Int(journal.hillside)]
     match step {
-      :lay(slot, x, y, turns) => {
-        placement = Placement { top_left: Corner { x, y }, pose: Pose { turns } }
-        play_in_both(edit journal, edit model, :lay(slot, placement))
+      :play(choice) => play_in_both(edit journal, edit model, choice.move())
+      :write_in(choices) => {
+        for choice in choices { write_in_both(edit journal, edit model, choice.move()) }
       }
-      :discard(slot) => play_in_both(edit journal, edit model, :discard(slot))
-      :finish => play_in_both(edit journal, edit model, :finish)
       :undo => {
         journal.undo(model.place)
         if model.games.size > 1 { model.games.pop() }
+        model.is_cut_short = false
       }
       :start_over(seed) => {
         journal.start_over(model.place, seed)
         model.games = [model.place.deal(seed: seed)]
+        model.is_cut_short = false
       }
       :reload => journal = json.decode<Journal>(json.encode(journal))
       :cross => journal.hillside = models[1 - Int(journal.hillside)].place
