@@ -17,7 +17,6 @@ The spec doesn't settle these. Each says what the game does today.
 2. **Is a herd fox-proof if the fox can reach its pasture?** Yes, so long as the fox can't reach the fold. The stricter rule would need new targets on the hillsides that have a fox.
 3. **Should the rim work both ways?** An alpaca can stray off the map, but nobody can come in or go round that way. So a ditch on the rim keeps the fox out, and a stile there is no use.
 4. **Should there be a way back from Shuffle?** Starting over keeps the shuffled order, so the deal as written can't be played again.
-5. **Should a damaged save be salvaged, or reported?** One that can't be read gives a new game on every hillside, with no best scores and no message, though the browser keeps its text. A saved move that the rules refuse is skipped, so later moves may lay other pieces, and one Undo does nothing that shows. Only a save that was edited, or written by a different version, can do either.
 6. **May a browser that's killed lose the last minute of moves?** It can. Stet has storage that outlasts a crash, but today's saves would have to be moved there, and a rollback wouldn't find them.
 
 ## Playing
@@ -37,6 +36,7 @@ A new piece replaces whatever is under it. Points come from settled herds, snug 
 
 - The browser keeps each hillside's game and best score, and all of its tabs play the same game.
 - A save that can't be read isn't salvaged. Every hillside starts afresh, and a notice says so until the page next saves.
+- A game stops just before the first saved move that the rules refuse, and its hillside says so. The next move, Undo or fresh start there acts on the game as shown, and drops the rest for good. If no move is left to undo, Undo and its key do nothing, but Start over is still offered. Other hillsides and all best scores are untouched.
 
 ## What's proved
 
@@ -66,7 +66,8 @@ A new piece replaces whatever is under it. Points come from settled herds, snug 
 
 **Saved games**
 
-- A move that's accepted is added to its hillside's list, undoing drops just the last one, and starting over empties the list. None of them lowers a best score or touches any hillside but the one that it's given.
+- Replaying a list of moves gives the game of just those moves, in order, up to the first that's refused. It counts as cut short exactly when one is.
+- A move that's accepted is added to those that were replayed, undoing drops just the last of them, and starting over empties the list. None of them lowers a best score or touches any hillside but the one that it's given.
 - The page never starts a hillside over until the player has said yes.
 
 Finding ranges, rooms and routes, checking for water, and judging the herds and wild ranges are proved to end and never to panic. The other claims hold for calls that return.
@@ -80,8 +81,8 @@ The proofs stop at these.
 - The order of the deal.
 - How many points each thing is worth, their total, the second and third stars, and when a new best score is recorded.
 - That three stars can be won on each hillside, by playing a plan that does it. That's for the deal as written. A shuffle has the same pieces, but its order may put three stars out of reach.
-- Keeping the moves in the browser, and playing them again to get the game back. Generated runs of moves are compared with a plain history of games, which also checks that a legal move is accepted and that a best score was really reached. A sample save checks that a seed still gives the same shuffle.
-- That a save that can't be read is reported.
+- Keeping the moves in the browser, and replaying each hillside's from its own deal. Generated runs of moves, with some written into the save unchecked, are compared with a plain history of games, which also checks that a legal move is accepted and that a best score was really reached. A sample save checks that a seed still gives the same shuffle.
+- The notices about a save that can't be read, or a game that's cut short.
 - That two tabs play one game, and that each control acts on the hillside that its own tab showed.
 - That each lens and floor plan asks for its own species' rooms, and draws them in the right place. The tests read back all five species' tints, outlines and door arrows on a hillside where no two have the same range, and their tracks too.
 - That each alpaca is drawn on a tuft of its own, and that the line under the map names the herds that would be called in.
@@ -91,7 +92,7 @@ The proofs stop at these.
 ## What's checked as it runs
 
 - A hillside's map and pieces are checked each time it's dealt, and an unknown symbol or a resident with no water panics. The tests deal all six.
-- A save that can't be read gives a new game, and a saved move that the rules refuse is skipped.
+- A save is checked each time it's read, and its moves each time they're replayed.
 - Any index or sum that isn't proved safe has a guard, which panics.
 
 ## The code

@@ -5,6 +5,7 @@ pub view Notices() {
   if play.is_save_unreadable {
     <Notice>"Your saved games couldn't be read, so you're starting afresh."</Notice>
   }
+  if play.is_cut_short { <Notice>"Part of this game couldn't be replayed."</Notice> }
 }
 
 view Notice(children: view()) {

@@ -9,10 +9,12 @@ live journal = storage.slot("walls-with-small-doors", Journal {})
 
 pub live is_save_unreadable = @journal.is_unreadable
 pub live hillside = @journal.value.hillside
-pub live game = @journal.value.game()
+live replay = @journal.value.replay_on(@hillside)
+pub live game = @replay.game
+pub live is_cut_short = @replay.is_cut_short
 pub live score = score_of(@game.highland)
 pub live stars = @score.stars(@hillside.targets())
-pub live has_moved = not @journal.value.attempt_on(@hillside).moves.is_empty()
+pub live has_moved = not @replay.moves.is_empty()
 
 pub fn go_to(place: Hillside) { @journal.change(it => it.hillside = place) }
 pub fn best_on(place: Hillside) -> Int? { @journal.value.best.get(place.name) }

@@ -3,6 +3,7 @@
 import json { Json }
 import ./game { Game, Move }
 import ./hillsides { Hillside }
+import ./replay { Replay, replay_of }
 import ./score { score_of }
 
 // `seed` is none unless the pieces were shuffled.
@@ -23,22 +24,17 @@ pub fn Journal.attempt_on(self, place: Hillside) -> Attempt {
   @attempts.get(place.name) else Attempt {}
 }
 
-pub fn Journal.game(self) -> Game { @game_on(@hillside) }
+pub fn Journal.game(self) -> Game { @replay_on(@hillside).game }
 
-fn Journal.game_on(self, place: Hillside) -> Game {
+pub fn Journal.replay_on(self, place: Hillside) -> Replay {
   attempt = @attempt_on(place)
-  var game = place.deal(seed: attempt.seed)
-  for move in attempt.moves {
-    game.play(move) catch _ { continue }
-  }
-
-  game
+  replay_of(place.deal(seed: attempt.seed), attempt.moves)
 }
 
 pub fn Journal.play(edit self, place: Hillside, move: Move) {
   claim if fails { identical(self, old self) }
   claim if succeeds {
-    @attempt_on(place).moves == old @attempt_on(place).moves + [move]
+    @attempt_on(place).moves == (old self).replay_on(place).moves + [move]
   }
 
   claim @attempt_on(place).seed == old @attempt_on(place).seed
@@ -47,23 +43,25 @@ pub fn Journal.play(edit self, place: Hillside, move: Move) {
   // A best score is never lost or lowered.
   claim every name, total in old @best { @best.get(name) is some(kept) and kept >= total }
 
-  var game = @game_on(place)
-  game.play(move)
-  @attempts.get_or_insert(place.name, Attempt {}).moves.push(move)
+  var shown = @replay_on(place)
+  shown.game.play(move)
+  @attempts.get_or_insert(place.name, Attempt {}).moves = shown.moves + [move]
 
-  score = score_of(game.highland)
+  score = score_of(shown.game.highland)
   if score.is_every_herd_settled() {
     @best[place.name] = max(score.total(), @best.get(place.name) else 0)
   }
 }
 
 pub fn Journal.undo(edit self, place: Hillside) {
-  spec before = old @attempt_on(place)
-  claim @attempt_on(place).moves == before.moves[..max(0, before.moves.size - 1)]
-  claim @attempt_on(place).seed == before.seed and @best == old @best
+  spec before = (old self).replay_on(place).moves
+  claim @attempt_on(place).moves == before[..max(0, before.size - 1)]
+  claim @attempt_on(place).seed == old @attempt_on(place).seed and @best == old @best
   claim differs_only_on(place, self, old self)
 
-  if edit @attempts.get(place.name) is some(attempt) { attempt.moves.pop() }
+  var moves = @replay_on(place).moves
+  moves.pop()
+  if edit @attempts.get(place.name) is some(attempt) { attempt.moves = moves }
 }
 
 pub fn Journal.start_over(edit self, place: Hillside, seed: u32?) {

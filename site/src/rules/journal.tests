@@ -26,7 +26,7 @@ test "an earlier save still gives the games that were played, shuffled or not" {
   journal = json.decode<Journal>(sample_save)
   expect score_of(journal.game().highland).total() == 114 and journal.best.get("first_fold") == 114
 
-  pass = journal.game_on(:vicuna_pass)
+  pass = journal.replay_on(:vicuna_pass).game
   expect pass.is_over() and score_of(pass.highland).total() == 24
 }
 
@@ -111,6 +111,9 @@ test "the journal agrees with a plain history of games" (steps: Steps) {
     }
 
     expect journal.game() == models[Int(journal.hillside)].now()
-    for kept in models { expect journal.best.get(kept.place.name) == kept.best }
+    for kept in models {
+      expect journal.best.get(kept.place.name) == kept.best
+      expect journal.replay_on(kept.place).is_cut_short == kept.is_cut_short
+    }
   }
 }
