@@ -67,7 +67,7 @@ A new piece replaces whatever is under it. Points come from settled herds, snug 
 **Saved games**
 
 - Replaying a list of moves gives the game of just those moves, in order, up to the first that's refused. It counts as cut short exactly when one is.
-- A move that's accepted is added to those that were replayed, undoing drops just the last of them, and starting over empties the list. None of them lowers a best score or touches any hillside but the one that it's given.
+- A move that's accepted is added to those that were replayed, undoing drops just the last of them, and starting over empties the list. After any of them, the rules allow every move on the list. None of them lowers a best score or touches any hillside but the one that it's given.
 - The page never starts a hillside over until the player has said yes.
 
 Finding ranges, rooms and routes, checking for water, and judging the herds and wild ranges are proved to end and never to panic. The other claims hold for calls that return.

@@ -17,7 +17,11 @@ pub view Masthead() {
     <button class="ghost" disabled={not play.has_moved} on.click={play.undo()}>
       <Icon name={icons.undo_2}/><span class="caption">"Undo"</span>
     </button>
-    <button class="ghost" disabled={not play.has_moved and not play.is_cut_short} on.click={afresh.ask_to_start_over()}>
+    <button
+      class="ghost"
+      disabled={not play.has_moved and not play.is_cut_short}
+      on.click={afresh.ask_to_start_over()}
+    >
       <Icon name={icons.eraser}/><span class="caption">"Start over"</span>
     </button>
     <button class="ghost" aria-haspopup="dialog" on.click={@is_reading = true}>

@@ -3,7 +3,7 @@
 import json { Json }
 import ./game { Game, Move }
 import ./hillsides { Hillside }
-import ./replay { Replay, replay_of }
+import ./replay { Replay, played_out, replay_of }
 import ./score { score_of }
 
 // `seed` is none unless the pieces were shuffled.
@@ -37,6 +37,7 @@ pub fn Journal.play(edit self, place: Hillside, move: Move) {
     @attempt_on(place).moves == (old self).replay_on(place).moves + [move]
   }
 
+  claim if succeeds { is_whole(place, @attempt_on(place)) }
   claim @attempt_on(place).seed == old @attempt_on(place).seed
   claim differs_only_on(place, self, old self)
 
@@ -56,6 +57,7 @@ pub fn Journal.play(edit self, place: Hillside, move: Move) {
 pub fn Journal.undo(edit self, place: Hillside) {
   spec before = (old self).replay_on(place).moves
   claim @attempt_on(place).moves == before[..max(0, before.size - 1)]
+  claim is_whole(place, @attempt_on(place))
   claim @attempt_on(place).seed == old @attempt_on(place).seed and @best == old @best
   claim differs_only_on(place, self, old self)
 
@@ -69,6 +71,11 @@ pub fn Journal.start_over(edit self, place: Hillside, seed: u32?) {
   claim differs_only_on(place, self, old self)
 
   @attempts[place.name] = Attempt { seed }
+}
+
+// The rules allow every one of its moves.
+spec fn is_whole(place: Hillside, attempt: Attempt) -> Bool {
+  played_out(place.deal(seed: attempt.seed), attempt.moves) is not none
 }
 
 // Both are open at the same hillside, and have the same game and best score everywhere but `place`.
