@@ -16,12 +16,13 @@ The spec doesn't settle these. Each says what the game does today.
 
 2. **Is a herd fox-proof if the fox can reach its pasture?** Yes, so long as the fox can't reach the fold. The stricter rule would need new targets on the hillsides that have a fox.
 3. **Should the rim work both ways?** An alpaca can stray off the map, but nobody can come in or go round that way. So a ditch on the rim keeps the fox out, and a stile there is no use.
-4. **Should there be a way back from Shuffle?** Starting over keeps the shuffled order, so the deal as written can't be played again.
 6. **May a browser that's killed lose the last minute of moves?** It can. Stet has storage that outlasts a crash, but today's saves would have to be moved there, and a rollback wouldn't find them.
 
 ## Playing
 
 Choose one of your three pieces, turn or flip it, and click the map to lay it. With a finger or a pen, drag it into place and press "Lay it here". With a keyboard, tab to the map and use the arrows and Enter. The line under the map says what a piece would do before you lay it. Choose an animal above the map to tint the land as that animal knows it. Any move can be undone. Starting over can't, so it asks first.
+
+Once a game is over, Shuffle deals its pieces in a new order, which Start over and Play again then keep. Only the deal as written promises three stars, so a shuffled hillside always offers Unshuffle, which starts it over with that deal. Both ask first, and keep the best score.
 
 ## The rules
 
@@ -78,7 +79,7 @@ The proofs stop at these.
 
 - The table of who passes what, and how many tufts each kind of ground has. The claims read both from the code.
 - Which edges a piece covers once it's turned and flipped, and whether it fits on the map. Every dealt piece is compared with a plain model, in every pose and place.
-- The order of the deal.
+- The order of the deal, and which order each way of starting over gives.
 - How many points each thing is worth, their total, the second and third stars, and when a new best score is recorded.
 - That three stars can be won on each hillside, by playing a plan that does it. That's for the deal as written. A shuffle has the same pieces, but its order may put three stars out of reach.
 - Keeping the moves in the browser, and replaying each hillside's from its own deal. Generated runs of moves, with some written into the save unchecked, are compared with a plain history of games, which also checks that a legal move is accepted and that a best score was really reached. A sample save checks that a seed still gives the same shuffle.

@@ -2,14 +2,25 @@
 import widgets/dialog
 import ./play
 
-pub action ask_to_start_over(with_shuffle: Bool = false) {
+// The order that the pieces are to come in.
+pub table Order | verb: Str {
+  same          | "Start"
+  shuffled      | "Shuffle and start"
+  as_written    | "Unshuffle and start"
+}
+
+pub action ask_to_start_over(order: Order = :same) {
   skip if running
 
   // Another tab may open a different hillside while the question waits.
   place = play.hillside
-  question = "{if with_shuffle { "Shuffle and start" } else { "Start" }} {place.title} over?"
+  question = "{order.verb} {place.title} over?"
   detail = "Everything you've built on it will be taken down. Your best score stays."
   if await dialog.confirm(question, detail: detail, accept: "Take it down", is_destructive: true) {
-    if with_shuffle { play.shuffle(place) } else { play.start_over(place) }
+    match order {
+      :same => play.start_over(place)
+      :shuffled => play.shuffle(place)
+      :as_written => play.unshuffle(place)
+    }
   }
 }

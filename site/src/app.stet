@@ -12,11 +12,13 @@ import ./notices { Notices }
 import ./play
 import ./rules/journal { Journal }
 import ./scoreboard { Scoreboard }
+import ./unshuffle { Unshuffle }
 
 // Starting over can't be undone, so nothing on the page may do it without a yes from the player.
 claim before play.start_over { dialog.confirm returned true }
 claim before play.shuffle { dialog.confirm returned true }
-claim never uses Journal.start_over except [play.start_over, play.shuffle]
+claim before play.unshuffle { dialog.confirm returned true }
+claim never uses Journal.start_over except [play.start_over, play.shuffle, play.unshuffle]
 
 view Page() {
   <div class="page light" on.keydown={keys.press(event)}>
@@ -30,6 +32,7 @@ view Page() {
       <div class="sidebar">
         <Notices/>
         if play.game.is_over() { <Ending/> } else { <Hand/> }
+        if play.is_shuffled { <Unshuffle/> }
         <Scoreboard/>
       </div>
     </main>

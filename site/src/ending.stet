@@ -31,7 +31,7 @@ pub view Ending() {
       </button>
       <button
         data-tip="Play again with the pieces in a new order"
-        on.click={afresh.ask_to_start_over(with_shuffle: true)}
+        on.click={afresh.ask_to_start_over(order: :shuffled)}
       >
         <Icon name={icons.shuffle}/>"Shuffle"
       </button>

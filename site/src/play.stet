@@ -15,6 +15,7 @@ pub live is_cut_short = @replay.is_cut_short
 pub live score = score_of(@game.highland)
 pub live stars = @score.stars(@hillside.targets())
 pub live has_moved = not @replay.moves.is_empty()
+pub live is_shuffled = @journal.value.attempt_on(@hillside).seed is not none
 
 pub fn go_to(place: Hillside) { @journal.change(it => it.hillside = place) }
 pub fn best_on(place: Hillside) -> Int? { @journal.value.best.get(place.name) }
@@ -40,3 +41,5 @@ pub fn shuffle(place: Hillside) {
   seed = u32(Random.below(u32.max_value()))
   @journal.change(it => it.start_over(place, seed))
 }
+
+pub fn unshuffle(place: Hillside) { @journal.change(it => it.start_over(place, none)) }

@@ -1,0 +1,90 @@
+import test_tabs { BrowserTab, css, open_tab }
+import ./rules/helpers { played }
+import ./steps { open_saved }
+
+with test_tabs
+
+const as_written: List<Text> = ["Stone wall", "Wall and stile", "Stone wall"]
+
+// First Fold is won with 114 points, and then shuffled.
+fn open_shuffled() -> BrowserTab {
+  tab = open_saved(played(:first_fold, "4,2,0 4,4,2,f 4,2,1,f 5,3,2,f - -"))
+  expect not tab.is_visible("Unshuffle")
+  tab.click("Shuffle")
+  expect tab.is_visible("Shuffle and start First Fold over?")
+  tab.click("Take it down")
+  expect tab.texts(css(".slot")) != as_written
+  tab
+}
+
+test "Unshuffle is offered on the shuffled hillside alone, through a reload or starting over" {
+  tab = open_shuffled()
+  shuffled = tab.texts(css(".slot"))
+  expect tab.is_visible("Unshuffle")
+  tab.reload()
+  expect tab.is_visible("Unshuffle")
+
+  tab.click("Discard")
+  tab.click("Start over")
+  tab.click("Take it down")
+  for _ in 0..6 { tab.click("Discard") }
+  tab.click("Play again")
+  tab.click("Take it down")
+  expect tab.texts(css(".slot")) == shuffled and tab.is_visible("Unshuffle")
+
+  tab.click("First Fold")
+  tab.click(css(".hillside-vicuna_pass"))
+  expect tab.is_visible("10 left") and not tab.is_visible("Unshuffle")
+}
+
+test "Unshuffle asks, and then deals as written, whether the game is untouched, under way or over" {
+  tab = open_shuffled()
+  for _ in 0..each(0, 1, 6) { tab.click("Discard") }
+  before = tab.stored(:local, "walls-with-small-doors")
+  tab.click("Unshuffle")
+  expect tab.is_visible("Unshuffle and start First Fold over?")
+  tab.click("Cancel")
+  expect tab.stored(:local, "walls-with-small-doors") == before
+
+  tab.click("Unshuffle")
+  tab.click("Take it down")
+  expect tab.is_visible("6 left") and tab.texts(css(".slot")) == as_written
+  expect not tab.is_visible("Unshuffle")
+  tab.click("First Fold")
+  expect tab.is_visible("Best: 114")
+}
+
+test "the keyboard can unshuffle, and go on playing" {
+  tab = open_shuffled()
+  tab.press_in("Discard", "tab")
+  tab.press("tab")
+  expect tab.is_focused("Unshuffle")
+  tab.press("enter")
+  tab.press_in("Take it down", "enter")
+  expect tab.texts(css(".slot")) == as_written
+  tab.press("n")
+  expect tab.texts(css(".slot[aria-pressed=true]")) == ["Wall and stile"]
+}
+
+test "Unshuffle and its question fit a small phone" {
+  tab = open_shuffled()
+  tab.resize(320, 568)
+  expect not tab.overflows_horizontally(css("html, .unshuffle"))
+  tab.click("Unshuffle")
+  question = tab.bounding_box(css("dialog"))
+  expect question.x >= 0.0 and question.x + question.width <= 320.0
+}
+
+test "a yes unshuffles the hillside that was asked about, though another tab has moved on" {
+  (first, second) = (open_shuffled(), open_tab("/"))
+  first.click("Unshuffle")
+  second.click("First Fold")
+  second.click(css(".hillside-vicuna_pass"))
+  second.click("Discard")
+  first.click("Take it down")
+  expect second.is_visible("9 left")
+
+  second.click("Vicuña Pass")
+  second.click(css(".hillside-first_fold"))
+  expect second.texts(css(".slot")) == as_written
+}
