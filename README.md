@@ -14,7 +14,6 @@ It's a web page of HTML and SVG, written in Stet. Stet's pages are experimental,
 
 The spec doesn't settle these. Each says what the game does today.
 
-2. **Is a herd fox-proof if the fox can reach its pasture?** Yes, so long as the fox can't reach the fold. The stricter rule would need new targets on the hillsides that have a fox.
 3. **Should the rim work both ways?** An alpaca can stray off the map, but nobody can come in or go round that way. So a ditch on the rim keeps the fox out, and a stile there is no use.
 6. **May a browser that's killed lose the last minute of moves?** It can. Stet has storage that outlasts a crash, but today's saves would have to be moved there, and a rollback wouldn't find them.
 
@@ -30,6 +29,7 @@ Once a game is over, Shuffle deals its pieces in a new order, which Start over a
 2. **A herd settles only in an enclosure with water and a tuft of grass for every alpaca.** Herds in one enclosure need enough for all of them. Crags count as walls, but the rim of the map doesn't.
 3. **No piece may leave anyone without a route to water.** That includes the herders.
 4. **A herd lives at its fold, and is called in before a piece is laid.** So a piece may shut off a tuft where an alpaca is grazing, and the line under the map first says which herds it would call in. That costs nothing, and only the forecast gives the line its color. No alpaca is ever seen crossing what stops it, since it fades out where it was and in where it goes.
+5. **Only the fold has to be safe from the fox,** and not the pasture. The scoreboard says "Fox-proof fold" or "Fox reaches fold".
 
 A new piece replaces whatever is under it. Points come from settled herds, snug pastures, short walks for the herders, folds that the fox can't reach, and unbroken wild ranges. "How to play" has the numbers.
 

@@ -71,7 +71,7 @@ view Earnings(herd: HerdScore) {
   />
   if not play.game.highland.residents_of(:fox).is_empty() {
     <Earning
-      label={if herd.is_fox_proof { "Fox-proof" } else { "Fox gets in" }}
+      label={if herd.is_fox_proof { "Fox-proof fold" } else { "Fox reaches fold" }}
       points={points.fox_proof}
     />
   }

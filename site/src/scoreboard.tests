@@ -68,10 +68,21 @@ test "a fold is fox-proof behind a gate, and not behind a ditch" {
   pasture = "7,2,1 2,3,2 7,3,1 6,1,0,f 2,2,0 8,1,2,f"
   gated = open_saved(played(:fox_country, "{pasture} 1,2,1,f - 1,2,3,f 4,2,3,f 7,3,3,f 6,2,3,f"))
   expect gated.texts(css(".herd-blue .reason"))
-    == ["7 settled +35", "Snug +10", "3-step walk +12", "Fox-proof +8"]
+    == ["7 settled +35", "Snug +10", "3-step walk +12", "Fox-proof fold +8"]
+  expect gated.texts(css(".herd-red .reason")).last() == "Fox-proof fold +8"
+  expect gated.texts(css(".total")) == ["220 points"]
 
   ditched = open_saved(played(:fox_country, "- 2,3,2 1,2,2 - 2,2,0 - - - - 4,2,1"))
-  expect ditched.texts(css(".herd-red .reason")).last() == "Fox gets in +0"
+  expect ditched.texts(css(".herd-red .reason")).last() == "Fox reaches fold +0"
+}
+
+test "the fox reaches the purple herd's fold in Dry Season's three-star plan" {
+  tab = open_saved(played(:dry_season, """
+    1,1,3,f 8,4,2 2,2,2,f 4,6,2 3,4,0 3,1,2,f - 6,4,3,f 7,3,0 7,2,0,f 3,4,1 7,3,0 10,2,1
+    1,1,0 7,4,1,f 3,5,3,f 7,3,3,f
+    """))
+  expect tab.texts(css(".total")) == ["241 points"]
+  expect tab.texts(css(".herd-purple .reason")).last() == "Fox reaches fold +0"
 }
 
 test "each loose herd asks for its own tufts, though they share the open hillside" {
