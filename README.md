@@ -10,13 +10,6 @@ It's a web page of HTML and SVG, written in Stet. Stet's pages are experimental,
     stet prove          # proves the claims
     stet release        # writes the site to site/dist
 
-## Open questions for the owner
-
-The spec doesn't settle these. Each says what the game does today.
-
-3. **Should the rim work both ways?** An alpaca can stray off the map, but nobody can come in or go round that way. So a ditch on the rim keeps the fox out, and a stile there is no use.
-6. **May a browser that's killed lose the last minute of moves?** It can. Stet has storage that outlasts a crash, but today's saves would have to be moved there, and a rollback wouldn't find them.
-
 ## Playing
 
 Choose one of your three pieces, turn or flip it, and click the map to lay it. With a finger or a pen, drag it into place and press "Lay it here". With a keyboard, tab to the map and use the arrows and Enter. The line under the map says what a piece would do before you lay it. Choose an animal above the map to tint the land as that animal knows it. Any move can be undone. Starting over can't, so it asks first.
@@ -26,7 +19,7 @@ Once a game is over, Shuffle deals its pieces in a new order, which Start over a
 ## The rules
 
 1. **Each species' range comes from exactly the openings it can use.** A stone wall stops everyone. A ditch lets vicuñas and foxes through, a low gap viscachas and foxes, a creep hole viscachas, a stile herders, and a gate alpacas and herders. Nobody crosses a crag, everyone can wade, and routes stay on the map.
-2. **A herd settles only in an enclosure with water and a tuft of grass for every alpaca.** Herds in one enclosure need enough for all of them. Crags count as walls, but the rim of the map doesn't.
+2. **A herd settles only in an enclosure with water and a tuft of grass for every alpaca.** Herds in one enclosure need enough for all of them. Crags count as walls, but the rim of the map doesn't. An alpaca can stray off it, but nobody comes in or goes round that way. So a ditch on the rim keeps the fox out, and a stile there is no use.
 3. **No piece may leave anyone without a route to water.** That includes the herders.
 4. **A herd lives at its fold, and is called in before a piece is laid.** So a piece may shut off a tuft where an alpaca is grazing, and the line under the map first says which herds it would call in. That costs nothing, and only the forecast gives the line its color. No alpaca is ever seen crossing what stops it, since it fades out where it was and in where it goes.
 5. **Only the fold has to be safe from the fox,** and not the pasture. The scoreboard says "Fox-proof fold" or "Fox reaches fold".
@@ -38,6 +31,13 @@ A new piece replaces whatever is under it. Points come from settled herds, snug 
 - The browser keeps each hillside's game and best score, and all of its tabs play the same game.
 - A save that can't be read isn't salvaged. Every hillside starts afresh, and a notice says so until the page next saves.
 - A game stops just before the first saved move that the rules refuse, and its hillside says so. The next move, Undo or fresh start there acts on the game as shown, and drops the rest for good. If no move is left to undo, Undo and its key do nothing, but Start over is still offered. Other hillsides and all best scores are untouched.
+- A browser that's killed may lose its last minute of moves.
+
+## What must always hold
+
+- No alpaca is seen passing through something that stops alpacas.
+- The game that's shown is just the saved moves, in order, up to the first that's refused, and every Undo takes back one of them.
+- Nothing that the player has built is taken down without their yes, and a best score in a readable save is never lowered.
 
 ## What's proved
 

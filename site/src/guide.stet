@@ -38,6 +38,7 @@ view Rules() {
       "A herd lives at its fold, and is called in before a piece is laid. So you may wall off the grass where it's grazing."
     </li>
     <li>"Crags count as walls, but the rim of the map doesn't. Anyone can wade through a pool."</li>
+    <li>"An alpaca can stray off the rim, but nobody comes in or goes round that way."</li>
     <li>"No piece may leave anyone without a route to water. Routes have to stay on the map."</li>
     <li>"Choose an animal above the map to see where it can go."</li>
   </ul>

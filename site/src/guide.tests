@@ -31,11 +31,13 @@ test "the guide gives the points that the score's own tests expect" {
   expect tab.has_text(css(".halves"), "less 2 for each spare tuft")
 }
 
-test "the guide says that a herd is called in" {
+test "the guide says that a herd is called in, and how the rim works" {
   tab = open_tab("/")
   tab.click("How to play")
-  expect tab.has_text(
-    css(".halves"),
+  for rule in [
     "A herd lives at its fold, and is called in before a piece is laid.",
-  )
+    "An alpaca can stray off the rim, but nobody comes in or goes round that way.",
+  ] {
+    expect tab.has_text(css(".halves"), rule)
+  }
 }
