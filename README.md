@@ -87,7 +87,7 @@ The proofs stop at these.
 - That two tabs play one game, and that each control acts on the hillside that its own tab showed.
 - That each lens and floor plan asks for its own species' rooms, and draws them in the right place. The tests read back all five species' tints, outlines and door arrows on a hillside where no two have the same range, and their tracks too.
 - That each alpaca is drawn on a tuft of its own, and that the line under the map names the herds that would be called in.
-- That no alpaca is seen crossing a crag or a barrier. Page tests skip animations, so test/motion.py watches each frame in Chromium, through games on all six hillsides.
+- That no alpaca is seen crossing a crag or a barrier. Page tests skip animations, so test/motion.py watches where their feet are on each frame in Chromium, through games on all six hillsides.
 - Everything else that the page draws and says, and its pointer, touch and keyboard controls. The tests' browser has no pen, so a pen's events are written out by hand.
 
 ## What's checked as it runs
@@ -107,5 +107,5 @@ A game is saved as its moves, so changing a hillside's map or deal changes the g
 The page uses Stet's look, icons, dialog, tabs, tooltips, shortcuts, list keys and data table. It leaves three parts that might have fitted:
 
 - extra/undo, since undoing is just dropping the last saved move, which also works after a reload.
-- widgets/toasts, since a warning has to show before a piece is laid, and go as soon as it's moved.
+- widgets/toasts, since a warning has to show before a piece is laid, and go as soon as it's moved. A notice about a save has to stay for just as long as it's true, and cover nothing.
 - extra/zoomable, since dragging and the arrow keys already move the piece, and the whole map fits a phone.

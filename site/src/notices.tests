@@ -3,6 +3,7 @@ import test_tabs { BrowserTab, css, open_blank_tab, open_tab }
 import ./rules/game { Move }
 import ./rules/helpers { played }
 import ./rules/journal { Attempt, Journal }
+import ./steps { hold, lay }
 
 with test_tabs
 
@@ -108,4 +109,24 @@ test "a game whose first move is refused has nothing to undo" {
   (presses, left) = each(("Discard", 5), ("Start over, Take it down", 6))
   for press in presses.split_text(", ") { tab.click(press) }
   expect tab.is_visible("{left} left") and notices(tab) == []
+}
+
+test "neither notice covers the map, the hand or the warning about water, on a desk or a phone" {
+  tab = if each(true, false) { open_with_text("rubble") } else { open_with_moves([:discard(7)]) }
+  for (width, height) in [(1280, 800), (360, 740)] {
+    tab.resize(width, height)
+    notice = tab.bounding_box(css(".notice"))
+    expect notice.y + notice.height <= F64(height)
+    expect not tab.bounding_boxes(css("#map, .hand, .advice")).any(box => box.overlaps(notice))
+  }
+}
+
+test "a piece that's refused for water is warned of, and leaves the notice and the save alone" {
+  corner = played(:first_fold, "7,4,0").attempt_on(:first_fold).moves
+  tab = open_with_moves(corner + [:discard(7)])
+  before = tab.stored(:local, key)
+  hold(tab, 1, turns: 2)
+  lay(tab, 8.5, 4.5)
+  expect tab.is_visible("Not here: that would leave the herder with no route to water.")
+  expect notices(tab) == [cut_short] and tab.stored(:local, key) == before
 }
