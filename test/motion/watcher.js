@@ -71,6 +71,7 @@ async function rest() {
     await nextFrame();
   } while (document.getAnimations().some(isPlaying));
 
+  if (failure) throw failure;
   const seen = [...crossings];
   crossings.clear();
   return seen;
@@ -109,4 +110,6 @@ async function hearOf(save) {
   dispatchEvent(new StorageEvent("storage", { key: saveKey, newValue: save, storageArea: localStorage }));
 }
 
-watch();
+// A watcher that had stopped would pass anything.
+let failure;
+watch().catch((error) => (failure = error));
