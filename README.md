@@ -1,6 +1,6 @@
 # Walls With Small Doors
 
-A puzzle set on an Andean highland. The herders want their alpacas enclosed, and the wild animals need to roam. You lay dealt pieces of wall, ditch and door, so that one landscape is a different set of rooms for every creature. There are six hillsides, with three stars to win on each.
+A puzzle set on an Andean highland. The herders want their alpacas enclosed, and the wild animals need to roam. You lay dealt pieces of wall, ditch and door, so that one landscape is a different set of rooms for every creature. There are six near hillsides and four hundred far ones, with three stars to win on each.
 
 It's a web page of HTML and SVG, written in Stet. Stet's pages are experimental, and this one has only been tried in Chromium.
 
@@ -26,9 +26,27 @@ Once a game is over, Shuffle deals its pieces in a new order, which Start over a
 
 A new piece replaces whatever is under it. Points come from settled herds, snug pastures, short walks for the herders, folds that the fox can't reach, and unbroken wild ranges. "How to play" has the numbers.
 
+The drawing hides nothing that has to be counted. A loose herd stands clear of its fold's tufts, and a herd's flag covers no opening. Once a game is over, the scoreboard says what would have earned the next star.
+
+## Far hillsides
+
+They're numbered 100 to 499, and the number alone settles the map, the creatures, the deal and the targets.
+
+- The first digit is the number of herds, each of four to seven alpacas. All have a herder and vicuñas, with viscachas from 200 and a fox from 300. The line under the map tells who lives there.
+- Nobody starts on a crag, in a pool, on another's square or without a route to water, and no herd starts settled. No two have the same ground.
+- A deal has at most 22 pieces, each one to three lengths long.
+- Each has a way: legal moves that use up the unshuffled deal, and discard at least one piece. It ends with every herd settled, with at most one spare tuft, and a herder able to walk to every fold. No wild families are parted, the vicuñas can enter some pasture, and if there's a fox, some fold is fox-proof.
+- Two stars take 90% of the way's total, and three take 97%, both rounded down.
+- The chooser opens one by its three digits, ignoring spaces around them. It lists those that have a saved move or a best score, even if the move can't be replayed. "Surprise me" opens one that's neither listed nor open, and is disabled if there's none.
+- "On to" leads from The Whole Mountain to 100, and then up to 499.
+
+## Show a way
+
+Every hillside offers it at any time. It opens at the bare hillside, and steps through a way to three stars, marking each piece that's laid and showing each that's discarded. The way is always for the pieces unshuffled, and says so if yours are shuffled. The game's keys do nothing while it's open. If another tab opens a different hillside, it begins again with that one's way.
+
 ## Saves
 
-- The browser keeps each hillside's game and best score, and all of its tabs play the same game.
+- The browser keeps each hillside's game, shuffle and best score, and all of its tabs play the same game.
 - A save that can't be read isn't salvaged. Every hillside starts afresh, and a notice says so until the page next saves.
 - A game stops just before the first saved move that the rules refuse, and its hillside says so. The next move, Undo or fresh start there acts on the game as shown, and drops the rest for good. If no move is left to undo, Undo and its key do nothing, but Start over is still offered. Other hillsides and all best scores are untouched.
 - A browser that's killed may lose its last minute of moves.
@@ -38,6 +56,9 @@ A new piece replaces whatever is under it. Points come from settled herds, snug 
 - No alpaca is seen passing through something that stops alpacas.
 - The game that's shown is just the saved moves, in order, up to the first that's refused, and every Undo takes back one of them.
 - Nothing that the player has built is taken down without their yes, and a best score in a readable save is never lowered.
+- Every far hillside can be won with three stars, by making just the moves that "Show a way" shows.
+- A number always gives the same hillside.
+- Looking at a way never changes a game, a best score or a star.
 
 ## What's proved
 
