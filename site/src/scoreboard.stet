@@ -30,9 +30,17 @@ pub view Scoreboard() {
 fn next_goal() -> Text {
   match play.stars {
     0 => "Settle every herd for the first star."
-    1 => "Reach {play.hillside.two_stars} points for a second star."
-    2 => "Reach {play.hillside.three_stars} points for a third star."
+    1 => goal_of(play.hillside.targets().two_stars, "second")
+    2 => goal_of(play.hillside.targets().three_stars, "third")
     else => "That's all three stars."
+  }
+}
+
+fn goal_of(target: Int, ordinal: Str) -> Text {
+  if play.game.is_over() {
+    "{target} points would have earned a {ordinal} star."
+  } else {
+    "Reach {target} points for a {ordinal} star."
   }
 }
 

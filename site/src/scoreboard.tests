@@ -33,7 +33,27 @@ test "a closed pen settles the herd, and each part of the score is shown" {
   lay(tab, 5.5, 2.5)
   expect tab.texts(css(".points")) == ["39", "69"]
   expect tab.count(css(".scoreboard .star.earned")) == 2
+
+  // That was the last piece.
+  expect tab.texts(css(".goal")) == ["113 points would have earned a third star."]
+}
+
+test "a finished game says what would have earned the second star, until it's undone" {
+  tab = open_tab("/")
+  build_most_of_a_pen(tab)
+  lay(tab, 4.5, 2.5)
+  tab.click("Finish")
+  expect tab.texts(css(".goal")) == ["105 points would have earned a second star."]
+  tab.click("Undo")
+  expect tab.texts(css(".goal")) == ["Reach 105 points for a second star."]
+}
+
+test "a game at 110 asks for the third star, and once it's over says what would have earned it" {
+  tab = open_saved(played(:first_fold, "4,2,0 4,4,2,f 4,2,1,f 5,3,2,f 6,4,1"))
+  expect tab.texts(css(".total")) == ["110 points"]
   expect tab.texts(css(".goal")) == ["Reach 113 points for a third star."]
+  tab.click(each("Finish", "Discard"))
+  expect tab.texts(css(".goal")) == ["113 points would have earned a third star."]
 }
 
 test "cutting off the spare tuft makes the pasture snug" {
