@@ -2,6 +2,7 @@ import test_tabs { BrowserTab, css, open_blank_tab, open_tab, wait }
 import ./drawn { squares_patched }
 import ./rules/grid { square_at }
 import ./rules/helpers { played }
+import ./rules/hillsides { Hillside }
 import ./steps { open_saved }
 
 with test_tabs
@@ -60,6 +61,14 @@ test "everyone is drawn on the square that their route to water starts from" {
   expect places_of(tab, "[data-species=viscacha]") == [(6.0, 2.0), (4.0, 6.0)]
   expect places_of(tab, "[data-species=fox]") == [(0.0, 3.0)]
   expect places_of(tab, "[data-species=herder]") == [(3.0, 2.0), (7.0, 4.0)]
+}
+
+test "nothing of a loose herd is drawn over a tuft" {
+  tab = open_saved(played(each(Hillside.all), ""))
+  tufts = tab.bounding_boxes(css(".board .tuft"))
+  for part in tab.bounding_boxes(css("#map .herd :is(.animal, .fold, .flag)")) {
+    expect not tufts.any(tuft => tuft.overlaps(part))
+  }
 }
 
 test "the busiest hillside fits a phone" {

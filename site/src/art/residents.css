@@ -1,6 +1,6 @@
 .stance { --size: 1; scale: var(--size) }
 .stance.facing-left { scale: calc(-1 * var(--size)) var(--size) }
-.herd .stance { --size: 0.72 }
+.herd .stance { --size: 0.62 }
 .herd.settled .stance { --size: 0.86 }
 
 .fold {

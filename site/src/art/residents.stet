@@ -55,7 +55,13 @@ view Herd(index: Int, herd: HerdScore, spots: List<Point>) {
     data-species="alpaca"
     style.--herd={tassel_of(index).color}
   >
-    <circle class="fold" r="27" transform="translate({middle_of(herd.herd.home).text()})"/>
+    <ellipse
+      class="fold"
+      cy="-10"
+      rx="28"
+      ry="13"
+      transform="translate({middle_of(herd.herd.home).text()})"
+    />
     for i, spot in spots key i {
       <g style.--fleece={fleeces[(i + index) % fleeces.size]}>
         <Alpaca feet={spot} seed={herd.herd.home + i}/>
@@ -99,14 +105,17 @@ view Animal(species: Species, feet: Point, seed: Int) {
   </g>
 }
 
-// A restless herd huddles in its fold. Once it settles, each alpaca goes to a tuft of its own.
+// A restless herd huddles at the back of its fold, three in one row and the rest in front, so that
+// the tufts there can be counted. Once it settles, each alpaca goes to a tuft of its own.
 fn spots_of(index: Int, herds: [HerdScore], land: Land) -> List<Point> {
   (herd, pasture) = (herds[index].herd, herds[index].pasture)
   if not pasture.is_settled() {
-    return List.filled_by(
-      herd.count,
-      i => middle_of(herd.home).plus(i % 3 * 16 - 12 - i / 3 % 2 * 7, i / 3 * 9),
-    )
+    fold = middle_of(herd.home)
+    return List.filled_by(herd.count, i => if i < 3 {
+      fold.plus(i * 19 - 19, -9)
+    } else {
+      fold.plus((i - 3) * 14 - 21, 0)
+    })
   }
 
   tufts_grazed(index, herds, land).map(tuft => grazing_spot(tuft, land))

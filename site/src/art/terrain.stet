@@ -75,10 +75,11 @@ view Cover(ground: Ground, seed: Int) {
 
   match ground {
     :scree => <Pebbles x={dx * 3} y={dy * 3}/>
-    :tussock => <Tuft x={dx * 3} y={20 + dy}/>
+    // Tufts keep to the lower half of their square, which leaves the upper for a restless herd.
+    :tussock => <Tuft x={dx * 3} y={25 + dy / 3}/>
     :meadow => {
-      <Tuft x={-17} y={20 + dy}/>
-      <Tuft x={17} y={18 + dx}/>
+      <Tuft x={-17} y={25 + dy / 3}/>
+      <Tuft x={17} y={25 + dx / 3}/>
     }
     :water => <path class="ripples" d="M{dx - 15} {dy - 5}q4 4 8 0q4 4 8 0m-4 12q4 4 8 0q4 4 8 0"/>
     :crag => <Crag seed={seed}/>
