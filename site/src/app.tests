@@ -3,7 +3,7 @@ import ./drawn { squares_patched }
 import ./rules/grid { square_at }
 import ./rules/helpers { played }
 import ./rules/hillsides { Hillside }
-import ./steps { open_saved }
+import ./steps { expect_flags_clear_of_openings, is_built_at, open_saved }
 
 with test_tabs
 
@@ -68,6 +68,19 @@ test "nothing of a loose herd is drawn over a tuft" {
   tufts = tab.bounding_boxes(css(".board .tuft"))
   for part in tab.bounding_boxes(css("#map .herd :is(.animal, .fold, .flag)")) {
     expect not tufts.any(tuft => tuft.overlaps(part))
+  }
+}
+
+test "a herd's flag covers none of a stile or a ditch, on any side of its fold" {
+  for (turns, x, y) in [(2, 4.0, 3.5), (3, 4.5, 3.0), (0, 5.0, 3.5), (1, 4.5, 4.0)] {
+    tab = open_saved(played(:first_fold, "- 4,3,{turns}"))
+    expect is_built_at(tab, "stile", x, y)
+    expect_flags_clear_of_openings(tab, "#map")
+  }
+
+  // The bent ditch lies along two sides at once.
+  for turns in [1, 3] {
+    expect_flags_clear_of_openings(open_saved(played(:first_fold, "- - - 4,3,{turns}")), "#map")
   }
 }
 

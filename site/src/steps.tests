@@ -1,6 +1,6 @@
 // What the page tests have in common.
 import json
-import test_tabs { BrowserTab, css, open_tab }
+import test_tabs { BoundingBox, BrowserTab, css, open_tab }
 import ./rules/journal { Journal }
 
 pub fn open_saved(journal: Journal) -> BrowserTab {
@@ -39,6 +39,26 @@ pub fn is_built_at(tab: BrowserTab, barrier: Str, x: F64, y: F64) -> Bool {
   off_across = (box.x + box.width / 2.0 - map.x) * scale - across
   off_down = (box.y + box.height / 2.0 - map.y) * scale - down
   off_across.abs() < 8.0 and off_down.abs() < 8.0
+}
+
+// A box leaves out its drawing's outline, so each opening is given room for that.
+pub fn expect_flags_clear_of_openings(tab: BrowserTab, map: Str) {
+  scale = tab.bounding_box(css(map)).width / 840.0
+  flags = tab.bounding_boxes(css("{map} :is(.cloth, .pole)"))
+  for (selector, outline) in [(".timber", 3.1), (".bank", 8.5), (":is(.arch, .lintel)", 0.7)] {
+    if tab.count(css("{map} {selector}")) == 0 { continue }
+    room = outline * scale
+    for box in tab.bounding_boxes(css("{map} {selector}")) {
+      opening = BoundingBox {
+        x: box.x - room,
+        y: box.y - room,
+        width: box.width + 2.0 * room,
+        height: box.height + 2.0 * room,
+      }
+
+      expect not flags.any(flag => flag.overlaps(opening))
+    }
+  }
 }
 
 // On First Fold, this builds all but the top left corner of a pen two squares wide and three high,

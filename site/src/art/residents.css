@@ -12,7 +12,7 @@
 }
 .pole { stroke: #43291b; stroke-width: 2; stroke-linecap: round }
 .cloth { fill: var(--herd); stroke: #fff; stroke-width: 1.2; stroke-linejoin: round }
-.flag text { fill: #fff; font-size: 16px; font-weight: 700; text-anchor: middle }
+.flag text { fill: #fff; font-size: 15px; font-weight: 700; text-anchor: middle }
 
 .thirst { stroke: var(--bad); stroke-width: 2.5; stroke-linecap: round; stroke-linejoin: round }
 .bubble { fill: #fff }

@@ -1,6 +1,7 @@
 // Everyone who lives on the hillside, standing where they belong.
 import ../rules/creatures { Species }
 import ../rules/grazing { Tuft, tufts_grazed }
+import ../rules/grid { edge_beside }
 import ../rules/highland { Highland, Resident }
 import ../rules/land { Land }
 import ../rules/score { HerdScore }
@@ -15,7 +16,7 @@ pub view Residents(highland: Highland, herds: List<HerdScore>) {
     if resident.species != :alpaca { <Neighbor resident={resident}/> }
   }
   for index, herd in herds key herd.herd.home {
-    <Herd index={index} herd={herd} spots={spots_of(index, herds, highland.land)}/>
+    <Herd index={index} herd={herd} land={highland.land} spots={spots_of(index, herds, highland.land)}/>
   }
 }
 
@@ -48,7 +49,7 @@ view Neighbor(resident: Resident) {
   </g>
 }
 
-view Herd(index: Int, herd: HerdScore, spots: List<Point>) {
+view Herd(index: Int, herd: HerdScore, land: Land, spots: List<Point>) {
   <g
     class="resident herd"
     class.settled={herd.pasture.is_settled()}
@@ -67,11 +68,20 @@ view Herd(index: Int, herd: HerdScore, spots: List<Point>) {
         <Alpaca feet={spot} seed={herd.herd.home + i}/>
       </g>
     }
-    <g class="flag" transform="translate({middle_of(herd.herd.home).plus(-21, -11).text()})">
-      <path class="pole" d="M0 6V-33"/>
-      <path class="cloth" d="M0-33h-25l4 10l-4 10h25z"/>
-      <text x="-10" y="-17.5">"{herd.herd.count}"</text>
-    </g>
+    <Flag herd={herd.herd} land={land}/>
+  </g>
+}
+
+// A flag flies over its fold's north side. If there's an opening there, it's lowered to the middle
+// of the square, where even a stile on every side leaves just room for it.
+view Flag(herd: Resident, land: Land) {
+  is_lowered = land.barriers[edge_beside(herd.home, :north)] is not (none | some(:wall))
+  top = if is_lowered { -11 } else { -43 }
+
+  <g class="flag" transform="translate({middle_of(herd.home).text()})">
+    <path class="pole" d="M10 4V{top}"/>
+    <path class="cloth" d="M10 {top}h-21l3 8l-3 8h21z"/>
+    <text x="1" y={top + 13}>"{herd.count}"</text>
   </g>
 }
 
