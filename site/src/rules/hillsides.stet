@@ -1,9 +1,11 @@
 // The six hillsides. Each brings in one new creature or one new difficulty.
-import random
 import ./game { Game }
-import ./pieces { Piece }
+import ./grid { Corner }
+import ./layout { Layout, PlannedPiece }
+import ./pieces { Piece, Placement, Pose, Turns }
 import ./score { Targets }
 import ./sketch { read_sketch }
+import ./way { Way, way_of }
 
 pub table Hillside | title: Str           | two_stars: Int | three_stars: Int {
   first_fold       | "First Fold"         | 105            | 113
@@ -20,15 +22,27 @@ pub fn Hillside.targets(self) -> Targets {
 
 pub fn Hillside.next(self) -> Hillside? { Hillside.all.get(Int(self) + 1) }
 
-// The pieces come in the order they're written below, unless there's a seed to shuffle them by.
-pub fn Hillside.deal(self, seed: u32? = none) -> Game {
-  var pieces = recipes(self).words().list().map(recipe => Piece(recipe))
-  if seed is some(number) {
-    var generator = random.new(number)
-    generator.shuffle(edit pieces)
-  }
+pub fn Hillside.deal(self, seed: u32? = none) -> Game { @layout().deal(seed: seed) }
+pub fn Hillside.way(self) -> Way { way_of(@layout()) }
 
-  Game(read_sketch(sketch(self)), pieces)
+fn Hillside.layout(self) -> Layout {
+  placements = plan(self).words().list().map(read_placement)
+  pieces = recipes(self).words().list().map(recipe => Piece(recipe))
+  Layout {
+    highland: read_sketch(sketch(self)),
+    plan: List.filled_by(pieces.size, i => PlannedPiece {
+      piece: pieces[i],
+      placement: placements[i],
+    }),
+  }
+}
+
+fn read_placement(word: Str) -> Placement? {
+  if word == "-" { return none }
+
+  numbers = word.split(',').list().filter_map(part => part.to_int())
+  pose = Pose { turns: Turns(numbers[2]), is_flipped: word.ends_with("f") }
+  Placement { top_left: Corner { x: numbers[0], y: numbers[1] }, pose }
 }
 
 pub table story(hillside: Hillside) -> Str {
@@ -47,6 +61,16 @@ table recipes(hillside: Hillside) -> Str {
   :fox_country    => "w>g dd>d w>s>w ddd wc d>l g>w ww w>s dd c d>d"
   :dry_season     => "ww>w wl w>s dd www w>c>w d>d ws w>g wdw w>w c s ww w>d>w w>l w>s"
   :whole_mountain => "ww>w d>d w>s wcw ddd w>g w>w>w ws d>l www dd>d c>w w>s g>w wd w>w<w s ww c w>w"
+}
+
+// Each word says where a piece goes, as "x,y,turns" with ",f" for a flip, or is "-" to discard it.
+table plan(hillside: Hillside) -> Str {
+  :first_fold     => "4,2,0 4,4,2,f 4,2,1,f 5,3,2,f - -"
+  :vicuna_pass    => "- 4,2,3,f 6,4,1,f 8,4,3 - - 5,2,1 5,4,2,f 6,2,1,f -"
+  :viscacha_rocks => "7,3,0 6,0,2,f 6,1,3,f 6,6,2,f 9,0,1 6,5,1,f 5,5,3 3,1,0,f 5,6,1 2,1,1 4,1,1,f 6,3,0,f 2,2,2,f"
+  :fox_country    => "7,2,1 2,3,2 7,3,1 6,1,0,f 2,2,0 8,1,2,f 1,2,1,f - 1,2,3,f 4,2,3,f 7,3,3,f 6,2,3,f"
+  :dry_season     => "1,1,3,f 8,4,2 2,2,2,f 4,6,2 3,4,0 3,1,2,f - 6,4,3,f 7,3,0 7,2,0,f 3,4,1 7,3,0 10,2,1 1,1,0 7,4,1,f 3,5,3,f 7,3,3,f"
+  :whole_mountain => "9,0,0 8,0,1,f 1,5,3 8,2,2 1,0,0,f 2,5,0 8,5,2,f 1,2,2,f 10,4,1,f 1,7,2,f 8,3,2 3,0,1,f 7,4,2,f 8,5,0,f 11,5,1,f 8,6,0 8,1,1,f - 3,5,1 3,1,0,f"
 }
 
 fn sketch(hillside: Hillside) -> Str {

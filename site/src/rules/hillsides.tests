@@ -1,9 +1,13 @@
 import ./helpers { played }
 import ./score { score_of }
 
-// The total and the stars.
-fn outcome(hillside: Hillside, plan: Str) -> (Int, Int) {
-  score = score_of(played(hillside, plan).game().highland)
+// The total and the stars. The hillside's way has to be this very plan.
+fn outcome(hillside: Hillside, written: Str) -> (Int, Int) {
+  (journal, way) = (played(hillside, written), hillside.way())
+  expect way.steps.map(step => step.move) == journal.attempt_on(hillside).moves
+  expect way.game_after(way.steps.size) == journal.game() and journal.game().is_over()
+
+  score = score_of(journal.game().highland)
   (score.total(), score.stars(hillside.targets()))
 }
 
