@@ -13,6 +13,7 @@ import ./play
 import ./rules/journal { Journal }
 import ./scoreboard { Scoreboard }
 import ./unshuffle { Unshuffle }
+import ./walkthrough { ShowAWay }
 
 // Starting over can't be undone, so nothing on the page may do it without a yes from the player.
 claim before play.start_over { dialog.confirm returned true }
@@ -33,6 +34,7 @@ view Page() {
         <Notices/>
         if play.game.is_over() { <Ending/> } else { <Hand/> }
         if play.is_shuffled { <Unshuffle/> }
+        <ShowAWay/>
         <Scoreboard/>
       </div>
     </main>

@@ -1,6 +1,8 @@
 // Reads the map's paths back as squares and edges, without the geometry that drew them.
 import test_tabs { BrowserTab, css }
+import ./rules/creatures { Barrier }
 import ./rules/grid { Corner, Edge, Square, edge_between, square_at }
+import ./rules/land { Section }
 
 // This attribute of each element that matches. They have to be siblings.
 pub fn attributes(tab: BrowserTab, selector: Str, name: Str) -> List<Text> {
@@ -36,6 +38,20 @@ pub fn edges_outlined(tab: BrowserTab, selector: Str) -> List<Edge> {
   strokes(tab, selector).map(stroke => {
     [from, to] = points_of(stroke).map(nearest_corner) else panic("an edge has two ends")
     edge_between(from, to) else panic("the line is along an edge")
+  })
+}
+
+// The walls, ditches and doors in this group.
+pub fn sections_drawn(tab: BrowserTab, group: Str) -> List<Section> {
+  names = attributes(tab, "{group} .section", "data-barrier")
+  transforms = attributes(tab, "{group} .section", "transform")
+  List.filled_by(names.size, i => {
+    (x, y) = points_of(transforms[i].replace("translate(", "").cut(')').0)[0]
+    (from, to) = (nearest_corner((x - 12, y - 12)), nearest_corner((x + 12, y + 12)))
+    Section {
+      edge: edge_between(from, to) else panic("the section is along an edge"),
+      barrier: Barrier.from_name(names[i]) else panic("it's a barrier"),
+    }
   })
 }
 

@@ -41,6 +41,9 @@ view Rules() {
     <li>"An alpaca can stray off the rim, but nobody comes in or goes round that way."</li>
     <li>"No piece may leave anyone without a route to water. Routes have to stay on the map."</li>
     <li>"Choose an animal above the map to see where it can go."</li>
+    <li>
+      "If you're stuck, “Show a way” steps through one way to three stars, and leaves your game as it is."
+    </li>
   </ul>
 }
 

@@ -31,6 +31,12 @@ test "the guide gives the points that the score's own tests expect" {
   expect tab.has_text(css(".halves"), "less 2 for each spare tuft")
 }
 
+test "the guide mentions Show a way" {
+  tab = open_tab("/")
+  tab.click("How to play")
+  expect tab.has_text(css(".halves"), "“Show a way” steps through one way to three stars")
+}
+
 test "the guide says that a herd is called in, and how the rim works" {
   tab = open_tab("/")
   tab.click("How to play")

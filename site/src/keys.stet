@@ -3,6 +3,7 @@ import widgets/shortcuts { Command, Listener }
 import ./held
 import ./lenses
 import ./play
+import ./walkthrough
 
 pub type Action = next_piece | turn | flip | next_lens | undo
 
@@ -18,6 +19,9 @@ var listener = Listener()
 
 // These keys work anywhere on the page.
 pub fn press(event: KeyEvent) {
+  // A dialog keeps its keys to itself, but only while the focus is inside it.
+  if walkthrough.is_open { return }
+
   pressed = @listener.press(event, @commands) else return
   match pressed {
     :next_piece => held.choose_next()

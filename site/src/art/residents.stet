@@ -16,7 +16,12 @@ pub view Residents(highland: Highland, herds: List<HerdScore>) {
     if resident.species != :alpaca { <Neighbor resident={resident}/> }
   }
   for index, herd in herds key herd.herd.home {
-    <Herd index={index} herd={herd} land={highland.land} spots={spots_of(index, herds, highland.land)}/>
+    <Herd
+      index={index}
+      herd={herd}
+      land={highland.land}
+      spots={spots_of(index, herds, highland.land)}
+    />
   }
 }
 
