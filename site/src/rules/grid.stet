@@ -39,6 +39,11 @@ pub fn square_at(column: Int, row: Int) -> Square {
 pub fn column_of(square: Square) -> Int { square % columns }
 pub fn row_of(square: Square) -> Int { square / columns }
 
+// The steps between two squares, if nothing is in the way.
+pub fn squares_apart(a: Square, b: Square) -> Int {
+  (column_of(a) - column_of(b)).abs() + (row_of(a) - row_of(b)).abs()
+}
+
 // Returns none at the rim of the map.
 pub fn neighbor(square: Square, heading: Heading) -> Square? {
   spec column = column_of(square) + heading.dx
