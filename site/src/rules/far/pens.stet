@@ -16,6 +16,10 @@ pub data Pen { squares: List<Square>, herd: Resident }
 // nobody thirsty.
 pub data Holding { highland: Highland, pens: List<Pen>, open: Range }
 
+pub fn Holding.is_home_to(self, species: Species) -> Bool {
+  @highland.residents.any(resident => resident.species == species)
+}
+
 // Returns none if the draws didn't work out.
 pub fn draw_holding(edit dice: Rng, herds: Int) -> Holding? {
   watered = try draw_ground(edit dice, herds)
