@@ -1,0 +1,50 @@
+// The far hillsides. Each is made from its number, answer first: pens are chosen on drawn ground,
+// and the fences round them are cut up to be the deal.
+//
+// Saved games depend on every draw here and in far/, and on their order. far.tests notices if any
+// hillside changes.
+import random { Rng }
+import ./far/chance { from_to, one_of }
+import ./far/cutting { cut_into_pieces }
+import ./far/fences { draw_fences }
+import ./far/pens { draw_holding }
+import ./layout { Layout, PlannedPiece }
+import ./pieces { Piece }
+
+pub const first_far = 100
+pub const last_far = 499
+
+pub type FarNumber = Int where first_far <= it <= last_far
+
+const most_pieces = 22
+
+// The pieces that a way discards look like those that it lays.
+const spare_recipes = "ww w>w www ww>w w>ww w>w>w w>w<w wd w>s d>d"
+
+pub fn far_numbers() -> List<FarNumber> {
+  List.filled_by(last_far - first_far + 1, i => FarNumber(first_far + i))
+}
+
+pub fn far_layout(number: FarNumber) -> Layout {
+  var dice = random.new(number)
+  loop {
+    if draw_layout(edit dice, number / 100) is some(layout) { return layout }
+  }
+}
+
+// Returns none if the draws didn't work out.
+fn draw_layout(edit dice: Rng, herds: Int) -> Layout? {
+  holding = try draw_holding(edit dice, herds)
+  fences = try draw_fences(edit dice, holding)
+  var plan = cut_into_pieces(edit dice, fences)
+  for _ in 0..from_to(edit dice, 1, 2) {
+    recipe = try one_of(edit dice, spare_recipes.words().list())
+    plan.push(PlannedPiece { piece: Piece(recipe), placement: none })
+  }
+
+  if plan.size > most_pieces { return none }
+
+  // The finished fences leave everyone water, so any part of them does, and any order is legal.
+  dice.shuffle(edit plan)
+  Layout { highland: holding.highland, plan }
+}
