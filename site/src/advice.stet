@@ -6,11 +6,11 @@ import ./play
 import ./rules/creatures { Species }
 import ./rules/grazing { is_called_in }
 import ./rules/highland { Highland, Resident }
-import ./rules/hillsides { story }
 import ./rules/land { Land }
+import ./rules/near { story }
 import ./rules/pasture { Pasture }
 import ./rules/score { Score, score_of }
-import ./words { listed, the_species }
+import ./words { listed, the_species, who_lives_on }
 
 type Tone = calm | good | bad
 data Remark { tone: Tone, text: Text }
@@ -27,8 +27,10 @@ live remark = if not held.thirsty.is_empty() {
     tone: :calm,
     text: "The day's work is done. Choose an animal above the map to see the rooms that you made for it.",
   }
+} else if play.hillside is :near(near) {
+  Remark { tone: :calm, text: story(near) }
 } else {
-  Remark { tone: :calm, text: story(play.hillside) }
+  Remark { tone: :calm, text: who_lives_on(play.game.highland) }
 }
 
 pub view Advice() {

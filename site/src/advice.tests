@@ -1,9 +1,10 @@
 import test_tabs { css, open_tab }
 import ./drawn { attributes }
 import ./rules/creatures { Barrier }
+import ./rules/far { FarNumber }
 import ./rules/helpers { played, ring, section }
 import ./rules/land { Section }
-import ./steps { aim, build_most_of_a_pen, hold, lay, open_saved }
+import ./steps { aim, build_most_of_a_pen, far_journal, hold, lay, open_saved }
 
 with test_tabs
 
@@ -155,4 +156,19 @@ test "with no piece aimed, the line tells this hillside's story, or explains the
   expect tab.has_text(css(".advice"), "the shortest way to water.")
   tab.click("Herder")
   expect tab.has_text(css(".advice"), "the shortest way to each fold.")
+}
+
+test "the line under a far hillside tells who lives there" {
+  (number, line) = each(
+    (FarNumber(100), "A herd of seven alpacas shares this hillside with a herder and vicuñas."),
+    (
+      FarNumber(242),
+      "Two herds of seven alpacas share this hillside with a herder, vicuñas and viscachas.",
+    ),
+    (
+      FarNumber(499),
+      "Four herds, of seven, four, five and six alpacas, share this hillside with a herder, vicuñas, viscachas and a fox.",
+    ),
+  )
+  expect open_saved(far_journal(number)).texts(css(".advice")) == [line]
 }

@@ -14,7 +14,7 @@ pub action ask_to_start_over(order: Order = :same) {
 
   // Another tab may open a different hillside while the question waits.
   place = play.hillside
-  question = "{order.verb} {place.title} over?"
+  question = "{order.verb} {place.title()} over?"
   detail = "Everything you've built on it will be taken down. Your best score stays."
   if await dialog.confirm(question, detail: detail, accept: "Take it down", is_destructive: true) {
     match order {

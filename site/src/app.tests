@@ -2,7 +2,7 @@ import test_tabs { BrowserTab, css, open_blank_tab, open_tab, wait }
 import ./drawn { squares_patched }
 import ./rules/grid { square_at }
 import ./rules/helpers { played }
-import ./rules/hillsides { Hillside }
+import ./rules/near { Near }
 import ./steps { expect_flags_clear_of_openings, is_built_at, open_saved }
 
 with test_tabs
@@ -64,7 +64,7 @@ test "everyone is drawn on the square that their route to water starts from" {
 }
 
 test "nothing of a loose herd is drawn over a tuft" {
-  tab = open_saved(played(each(Hillside.all), ""))
+  tab = open_saved(played(each(Near.all), ""))
   tufts = tab.bounding_boxes(css(".board .tuft"))
   for part in tab.bounding_boxes(css("#map .herd :is(.animal, .fold, .flag)")) {
     expect not tufts.any(tuft => tuft.overlaps(part))

@@ -4,6 +4,7 @@ import ./art/stars { Stars }
 import ./art/terrain { Terrain }
 import ./play
 import ./rules/hillsides { Hillside }
+import ./rules/near { Near }
 
 pub view Atlas(on.close) {
   <Dialog class="wide-dialog" aria-label="Hillsides" on.close={on.close()}>
@@ -13,29 +14,30 @@ pub view Atlas(on.close) {
     </header>
     <p class="muted">"Each one keeps what you've built on it."</p>
     <div class="hillsides">
-      for hillside in Hillside.all {
+      for near in Near.all {
+        hillside = Hillside.near(near)
         <button
-          class="plain hillside hillside-{hillside.name}"
+          class="plain hillside hillside-{near.name}"
           aria-pressed={hillside == play.hillside}
           on.click={
             play.go_to(hillside)
             on.close()
           }
         >
-          <Postcard hillside={hillside} best={play.best_on(hillside)}/>
+          <Postcard near={near} best={play.best_on(hillside)}/>
         </button>
       }
     </div>
   </Dialog>
 }
 
-view Postcard(hillside: Hillside, best: Int?) {
-  <Terrain ground={hillside.deal().highland.land.ground}/>
-  <strong>"{Int(hillside) + 1}. {hillside.title}"</strong>
+view Postcard(near: Near, best: Int?) {
+  <Terrain ground={near.layout().highland.land.ground}/>
+  <strong>"{Int(near) + 1}. {near.title}"</strong>
   <span class="record">
     <small class="muted">
       if best is some(total) { "Best: {total}" } else { "Not yet settled" }
     </small>
-    <Stars earned={best.map(total => hillside.targets().stars_for(total)) else 0}/>
+    <Stars earned={best.map(total => near.targets().stars_for(total)) else 0}/>
   </span>
 }

@@ -4,7 +4,7 @@ import ./steps { open_saved }
 
 with test_tabs
 
-fn go_to(tab: BrowserTab, hillside: Hillside) {
+fn go_to(tab: BrowserTab, hillside: Near) {
   tab.click(css(".chooser"))
   tab.click(css(".hillside-{hillside.name}"))
 }
@@ -21,9 +21,9 @@ test "each hillside keeps its own game" {
 }
 
 test "each hillside's best score is rated by its own targets" {
-  tab = open_saved(Journal { best: Map.of(Hillside.all, hillside => ("{hillside.name}", 210)) })
+  tab = open_saved(Journal { best: Map.of(Near.all, hillside => ("{hillside.name}", 210)) })
   tab.click(css(".chooser"))
-  expect Hillside.all.map(hillside => tab.count(css(".hillside-{hillside.name} .star.earned")))
+  expect Near.all.map(hillside => tab.count(css(".hillside-{hillside.name} .star.earned")))
     == [3, 3, 2, 2, 2, 1]
 }
 

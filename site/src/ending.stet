@@ -22,7 +22,7 @@ pub view Ending() {
     }
     if play.stars > 0 and play.hillside.next() is some(next) {
       <button class="primary" on.click={play.go_to(next)}>
-        "On to {next.title}"<Icon name={icons.arrow_right}/>
+        "On to {next.title()}"<Icon name={icons.arrow_right}/>
       </button>
     }
     <div class="again">

@@ -1,6 +1,7 @@
 import test_tabs { BrowserTab, css, open_tab, wait }
 import ./rules/grid { Corner }
 import ./rules/helpers { played }
+import ./rules/hillsides { Hillside }
 import ./rules/journal { Journal }
 import ./rules/pieces { Placement, Pose, Turns }
 import ./steps { open_saved }
@@ -13,10 +14,10 @@ fn open_with_a_pen() -> BrowserTab {
   for (slot, x, y, turns) in [
     (2, 6, 2, 1), (0, 4, 4, 2), (0, 4, 2, 0), (1, 3, 3, 0), (0, 4, 2, 3),
   ] {
-    journal.play(:first_fold, :lay(slot, Placement {
-      top_left: Corner { x, y },
-      pose: Pose { turns: Turns(turns) },
-    }))
+    journal.play(
+      :near(:first_fold),
+      :lay(slot, Placement { top_left: Corner { x, y }, pose: Pose { turns: Turns(turns) } }),
+    )
   }
 
   open_saved(journal)
@@ -101,4 +102,24 @@ test "the result tells this game's score from the best, and gives a verdict by i
   tab = open_with_a_pen()
   tab.click("Finish")
   expect tab.texts(css(".ending h2")) == ["Every herd is home"]
+}
+
+test "The Whole Mountain leads on to 100, each far hillside to the next, and 499 to none" {
+  (hillside, next) = each<(Hillside, Str?)>(
+    (Hillside.near(:whole_mountain), some("Far Hillside 100")),
+    (Hillside.far(199), some("Far Hillside 200")),
+    (Hillside.far(499), none),
+  )
+  var journal = Journal {}
+  journal.go_to(hillside)
+  for step in hillside.way().steps { journal.play(hillside, step.move) }
+
+  tab = open_saved(journal)
+  expect tab.count(css(".ending .star.earned")) == 3
+  if next is some(title) {
+    tab.click("On to {title}")
+    expect tab.texts(css(".chooser")) == [title] and tab.is_disabled("Undo")
+  } else {
+    expect not tab.has_text(css(".ending"), "On to")
+  }
 }

@@ -12,7 +12,7 @@ pub view Masthead() {
   <header class="masthead">
     <h1>"Walls With Small Doors"</h1>
     <button class="chooser" aria-haspopup="dialog" on.click={@is_choosing = true}>
-      <Icon name={icons.map}/>{play.hillside.title}<Icon name={icons.chevron_down}/>
+      <Icon name={icons.map}/>{play.hillside.title()}<Icon name={icons.chevron_down}/>
     </button>
     <button class="ghost" disabled={not play.has_moved} on.click={play.undo()}>
       <Icon name={icons.undo_2}/><span class="caption">"Undo"</span>

@@ -122,7 +122,7 @@ test "neither notice covers the map, the hand or the warning about water, on a d
 }
 
 test "a piece that's refused for water is warned of, and leaves the notice and the save alone" {
-  corner = played(:first_fold, "7,4,0").attempt_on(:first_fold).moves
+  corner = played(:first_fold, "7,4,0").attempt_on(:near(:first_fold)).moves
   tab = open_with_moves(corner + [:discard(7)])
   before = tab.stored(:local, key)
   hold(tab, 1, turns: 2)

@@ -8,7 +8,7 @@ import ./rules/score { score_of }
 live journal = storage.slot("walls-with-small-doors", Journal {})
 
 pub live is_save_unreadable = @journal.is_unreadable
-pub live hillside = @journal.value.hillside
+pub live hillside = @journal.value.hillside()
 live replay = @journal.value.replay_on(@hillside)
 pub live game = @replay.game
 pub live is_cut_short = @replay.is_cut_short
@@ -17,8 +17,8 @@ pub live stars = @score.stars(@hillside.targets())
 pub live has_moved = not @replay.moves.is_empty()
 pub live is_shuffled = @journal.value.attempt_on(@hillside).seed is not none
 
-pub fn go_to(place: Hillside) { @journal.change(it => it.hillside = place) }
-pub fn best_on(place: Hillside) -> Int? { @journal.value.best.get(place.name) }
+pub fn go_to(place: Hillside) { @journal.change(it => it.go_to(place)) }
+pub fn best_on(place: Hillside) -> Int? { @journal.value.best_on(place) }
 
 pub fn make_move(move: Move) {
   shown = @hillside

@@ -69,7 +69,7 @@ test "a save that can't be read gives a new game" {
 
 test "a yes takes down the hillside that was asked about, though another tab has moved on" {
   var both = played(:vicuna_pass, "4,2,1")
-  both.hillside = :first_fold
+  both.go_to(:near(:first_fold))
   (first, second) = (open_saved(both), open_tab("/"))
   first.click("Discard")
   first.click("Start over")
@@ -86,7 +86,7 @@ test "a yes takes down the hillside that was asked about, though another tab has
 
 // A frozen tab misses what other tabs save, so it still shows the hillside that they've left.
 test "every control changes the hillside that's shown, and not one that another tab has opened" {
-  elsewhere = each(Hillside.vicuna_pass, Hillside.whole_mountain)
+  elsewhere = each(Hillside.near(:vicuna_pass), Hillside.near(:whole_mountain), Hillside.far(242))
   (plan, presses) = each(
     ("", "Discard"),
     ("", "up, enter"),
@@ -99,8 +99,9 @@ test "every control changes the hillside that's shown, and not one that another 
   )
   shown = played(:first_fold, plan)
   tab = open_saved(shown)
-  var newer = Journal { ..shown, hillside: elsewhere }
-  newer.attempts[elsewhere.name] = Attempt { moves: [:discard(1)] }
+  var newer = copy shown
+  newer.go_to(elsewhere)
+  newer.attempts[elsewhere.name()] = Attempt { moves: [:discard(1)] }
   tab.store(:local, key, json.encode(newer), is_heard: false)
 
   for press in presses.split_text(", ") {
@@ -108,6 +109,6 @@ test "every control changes the hillside that's shown, and not one that another 
   }
 
   after = json.decode<Journal>(tab.stored(:local, key) else panic("it was saved"))
-  expect after.attempts.get(elsewhere.name) == newer.attempts.get(elsewhere.name)
+  expect after.attempts.get(elsewhere.name()) == newer.attempts.get(elsewhere.name())
   expect after.attempts.get("first_fold") != newer.attempts.get("first_fold")
 }

@@ -1,12 +1,21 @@
 // What the page tests have in common.
 import json
 import test_tabs { BoundingBox, BrowserTab, css, open_tab }
-import ./rules/journal { Journal }
+import ./rules/far { FarNumber }
+import ./rules/game { Move }
+import ./rules/journal { Attempt, Journal }
 
 pub fn open_saved(journal: Journal) -> BrowserTab {
   tab = open_tab("/")
   tab.store(:local, "walls-with-small-doors", json.encode(journal))
   tab
+}
+
+// A journal that's open at this far hillside, where these moves are saved.
+pub fn far_journal(number: FarNumber, moves: List<Move> = []) -> Journal {
+  var journal = Journal { far: number }
+  journal.attempts["far_{number}"] = Attempt { moves }
+  journal
 }
 
 // The picture's coordinates for a place that's measured in squares from the map's top left corner.

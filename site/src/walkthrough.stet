@@ -73,7 +73,11 @@ view Moves(hillside: Hillside) {
             "Move {@made} of {@way.steps.size}: {@score.total().with_noun("point", "points")}"
           </p>
           <p class="deed muted">
-            if @step is some(step) { {deed(step)} } else { "{hillside.title}, with nothing built." }
+            if @step is some(step) {
+              {deed(step)}
+            } else {
+              "{hillside.title()}, with nothing built."
+            }
           </p>
         </div>
       </div>

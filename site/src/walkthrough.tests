@@ -1,6 +1,7 @@
 import test_tabs { BrowserTab, css, open_tab }
 import ./drawn { sections_drawn }
 import ./rules/helpers { played, section }
+import ./rules/near { Near }
 import ./steps { expect_flags_clear_of_openings, open_saved }
 
 with test_tabs
@@ -140,10 +141,10 @@ test "a way fits a phone, upright or sideways, with no scrolling" {
 
 test "no flag covers an opening at the end of any near hillside's way" {
   set_time_limit(120s)
-  for hillside in Hillside.all {
+  for hillside in Near.all {
     tab = open_saved(played(hillside, ""))
     tab.click("Show a way")
-    press_next(tab, hillside.deal().pieces_left())
+    press_next(tab, hillside.layout().plan.size)
     expect_flags_clear_of_openings(tab, "#way-map")
     tab.close()
   }

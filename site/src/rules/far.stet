@@ -8,8 +8,10 @@ import ./far/chance { from_to, one_of }
 import ./far/cutting { cut_into_pieces }
 import ./far/fences { draw_fences }
 import ./far/pens { draw_holding }
+import ./far/totals { way_totals }
 import ./layout { Layout, PlannedPiece }
 import ./pieces { Piece }
+import ./score { Targets }
 
 pub const first_far = 100
 pub const last_far = 499
@@ -32,10 +34,20 @@ pub fn far_layout(number: FarNumber) -> Layout {
   }
 }
 
+pub fn far_targets(number: FarNumber) -> Targets { targets_for(way_totals[number - first_far]) }
+
+fn targets_for(way_total: Int) -> Targets {
+  Targets { two_stars: way_total * 90 / 100, three_stars: way_total * 97 / 100 }
+}
+
 // Returns none if the draws didn't work out.
 fn draw_layout(edit dice: Rng, herds: Int) -> Layout? {
   holding = try draw_holding(edit dice, herds)
   fences = try draw_fences(edit dice, holding)
+
+  // Pens that the crags have all but closed would be no puzzle.
+  if fences.size < 8 * herds { return none }
+
   var plan = cut_into_pieces(edit dice, fences)
   for _ in 0..from_to(edit dice, 1, 2) {
     recipe = try one_of(edit dice, spare_recipes.words().list())

@@ -53,7 +53,46 @@ test "each far hillside's way is legal, uses up the deal, and ends as a way has 
     roamed = game.highland.residents_of(:vicuna)[0].range(game.highland.land)
     expect score.herds.any(herd => herd.pasture.range.squares().any(square => roamed.has(square)))
     expect score.herds.any(herd => herd.is_fox_proof) == (number >= 300)
+    expect score.total() == way_totals[number - 100] and score.stars(far_targets(number)) == 3
   }
+}
+
+expect targets_for(214) == Targets { two_stars: 192, three_stars: 207 }
+expect targets_for(100) == Targets { two_stars: 90, three_stars: 97 }
+
+// All that a player is shown of a hillside and its way, as numbers.
+fn numbers_in(layout: Layout) -> List<Int> {
+  var numbers = layout.highland.land.ground.map(ground => Int(ground))
+  for resident in layout.highland.residents {
+    numbers.extend([Int(resident.species), resident.home, resident.count])
+  }
+
+  for planned in layout.plan {
+    for span in planned.piece.spans {
+      numbers.extend([span.from.x, span.from.y, span.to.x, span.to.y, Int(span.barrier)])
+    }
+
+    placement = planned.placement else continue
+    (corner, pose) = (placement.top_left, placement.pose)
+    numbers.extend([corner.x, corner.y, pose.turns, Int(pose.is_flipped)])
+  }
+
+  numbers
+}
+
+fn fingerprint(herds: Int) -> Int {
+  var mixed = 0
+  for number in hundred(herds).flat_map(number => numbers_in(far_layout(number))) {
+    mixed = (mixed * 131 + number + 1) % 1_000_000_007
+  }
+
+  mixed
+}
+
+// People's games are saved as moves on these very hillsides. If this fails, undo whatever changed
+// them, and leave these numbers as they are.
+test "a number gives the hillside that it always has" {
+  expect [1, 2, 3, 4].map(fingerprint) == [975_848_005, 28_090_222, 713_474_988, 280_251_700]
 }
 
 // The share of grassy squares, in percent, that have grass beside them.

@@ -1,8 +1,8 @@
 import ./creatures { Barrier }
 import ./grid { Corner, Heading, edge_beside, square_at }
-import ./hillsides { Hillside }
 import ./journal { Journal }
 import ./land { Section }
+import ./near { Near }
 import ./pieces { Placement, Pose, Turns }
 
 pub fn section(column: Int, row: Int, side: Heading, barrier: Barrier) -> Section {
@@ -33,13 +33,13 @@ pub fn ring(
 
 // Uses the pieces in the order they're dealt. Each word of the plan is "x,y,turns", with ",f" for a
 // flip, or else "-" to discard the piece.
-pub fn played(hillside: Hillside, plan: Str) -> Journal {
-  var journal = Journal { hillside }
+pub fn played(near: Near, plan: Str) -> Journal {
+  var journal = Journal { near }
   pieces = journal.game().hand + journal.game().pile
   for i, word in plan.words().list() {
     slot = journal.game().hand.find(pieces[i]) else panic("the piece is in the hand")
     journal.play(
-      hillside,
+      :near(near),
       if word == "-" { :discard(slot) } else { :lay(slot, read_placement(word)) },
     )
   }

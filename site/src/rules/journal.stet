@@ -1,8 +1,10 @@
 // What's saved. A game is kept as its moves and is played again through the rules when it's needed,
 // so no saved text, however it was edited, can bring back a wall that the rules refuse.
 import json { Json }
+import ./far { FarNumber }
 import ./game { Game, Move }
 import ./hillsides { Hillside }
+import ./near { Near }
 import ./replay { Replay, played_out, replay_of }
 import ./score { score_of }
 
@@ -10,21 +12,39 @@ import ./score { score_of }
 pub data Attempt { seed: u32? = none, moves: List<Move> = [] }
 
 // The maps go by a hillside's name. `best` has the highest total reached with every herd settled.
-// `hillside` is the one that's open. Any tab can change that at any time, so whatever changes a
-// game is told which one the player meant.
+// `far` is the hillside that's open, or else `near` is. They're saved apart so that a tab left open
+// since before there were far hillsides can still read the save, and doesn't start it afresh.
 pub data Journal {
-  hillside: Hillside = :first_fold,
+  near: Near = :first_fold,
+  far: FarNumber? = none,
   attempts: Map<Text, Attempt> = Map(),
   best: Map<Text, Int> = Map(),
 }
 
-pub Journal is Json
+pub Journal is Json { near as "hillside" }
 
-pub fn Journal.attempt_on(self, place: Hillside) -> Attempt {
-  @attempts.get(place.name) else Attempt {}
+// The one that's open. Any tab can change that at any time, so whatever changes a game is told
+// which one the player meant.
+pub fn Journal.hillside(self) -> Hillside {
+  if @far is some(number) { :far(number) } else { :near(@near) }
 }
 
-pub fn Journal.game(self) -> Game { @replay_on(@hillside).game }
+pub fn Journal.go_to(edit self, place: Hillside) {
+  claim @hillside() == place and @attempts == old @attempts and @best == old @best
+
+  match place {
+    :near(near) => (@near, @far) = (near, none)
+    :far(number) => @far = number
+  }
+}
+
+pub fn Journal.best_on(self, place: Hillside) -> Int? { @best.get(place.name()) }
+
+pub fn Journal.attempt_on(self, place: Hillside) -> Attempt {
+  @attempts.get(place.name()) else Attempt {}
+}
+
+pub fn Journal.game(self) -> Game { @replay_on(@hillside()).game }
 
 pub fn Journal.replay_on(self, place: Hillside) -> Replay {
   attempt = @attempt_on(place)
@@ -46,11 +66,11 @@ pub fn Journal.play(edit self, place: Hillside, move: Move) {
 
   var shown = @replay_on(place)
   shown.game.play(move)
-  @attempts.get_or_insert(place.name, Attempt {}).moves = shown.moves + [move]
+  @attempts.get_or_insert(place.name(), Attempt {}).moves = shown.moves + [move]
 
   score = score_of(shown.game.highland)
   if score.is_every_herd_settled() {
-    @best[place.name] = max(score.total(), @best.get(place.name) else 0)
+    @best[place.name()] = max(score.total(), @best.get(place.name()) else 0)
   }
 }
 
@@ -63,14 +83,14 @@ pub fn Journal.undo(edit self, place: Hillside) {
 
   var moves = @replay_on(place).moves
   moves.pop()
-  if edit @attempts.get(place.name) is some(attempt) { attempt.moves = moves }
+  if edit @attempts.get(place.name()) is some(attempt) { attempt.moves = moves }
 }
 
 pub fn Journal.start_over(edit self, place: Hillside, seed: u32?) {
   claim @attempt_on(place) == Attempt { seed } and @best == old @best
   claim differs_only_on(place, self, old self)
 
-  @attempts[place.name] = Attempt { seed }
+  @attempts[place.name()] = Attempt { seed }
 }
 
 // The rules allow every one of its moves.
@@ -80,10 +100,10 @@ spec fn is_whole(place: Hillside, attempt: Attempt) -> Bool {
 
 // Both are open at the same hillside, and have the same game and best score everywhere but `place`.
 spec fn differs_only_on(place: Hillside, a: Journal, b: Journal) -> Bool {
-  a.hillside == b.hillside and every other: Hillside {
+  a.hillside() == b.hillside() and every other: Hillside {
     if other != place {
-      a.attempts.get(other.name) == b.attempts.get(other.name)
-        and a.best.get(other.name) == b.best.get(other.name)
+      a.attempts.get(other.name()) == b.attempts.get(other.name())
+        and a.best.get(other.name()) == b.best.get(other.name())
     }
   }
 }

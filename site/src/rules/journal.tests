@@ -15,7 +15,7 @@ test "a later piece that loses points doesn't lower the best score" {
 test "a higher total replaces the best score" {
   var journal = played(:first_fold, "4,2,0 4,4,2,f 4,2,1,f 5,3,2,f")
   journal.best["first_fold"] = 113
-  journal.play(:first_fold, :finish)
+  journal.play(:near(:first_fold), :finish)
   expect journal.best.get("first_fold") == 114
 }
 
@@ -26,8 +26,17 @@ test "an earlier save still gives the games that were played, shuffled or not" {
   journal = json.decode<Journal>(sample_save)
   expect score_of(journal.game().highland).total() == 114 and journal.best.get("first_fold") == 114
 
-  pass = journal.replay_on(:vicuna_pass).game
+  pass = journal.replay_on(:near(:vicuna_pass)).game
   expect pass.is_over() and score_of(pass.highland).total() == 24
+}
+
+test "a far hillside is saved in a way that leaves the rest readable to an older page" {
+  var journal = json.decode<Journal>(sample_save)
+  journal.go_to(:far(242))
+  journal.play(:far(242), :discard(0))
+  saved = json.parse(json.encode(journal))
+  expect saved.at("hillside").text() == "first_fold" and saved.at("far").int() == 242
+  expect saved.at("attempts").at("far_242").at("moves").item(0).at("discard").int() == 0
 }
 
 // These keep the pieces near First Fold's herd. A fourth slot is one that no hand has.
@@ -47,8 +56,11 @@ fn Choice.move(self) -> Move {
   }
 }
 
+// Two hillsides are near, and two far.
+type Place = Int where 0 <= it < 4
+
 // `write_in` adds moves to the save without asking the rules, as another version might.
-type Step = play(Choice) | write_in(Choices) | undo | start_over(u32?) | reload | cross
+type Step = play(Choice) | write_in(Choices) | undo | start_over(u32?) | reload | cross(Place)
 
 type Steps = List<Step> where it.size <= 12
 
@@ -74,7 +86,7 @@ fn play_in_both(edit journal: Journal, edit model: History, move: Move) {
 }
 
 fn write_in_both(edit journal: Journal, edit model: History, move: Move) {
-  journal.attempts.get_or_insert(model.place.name, Attempt {}).moves.push(move)
+  journal.attempts.get_or_insert(model.place.name(), Attempt {}).moves.push(move)
   var next = model.now()
   next.play(move) catch _ { model.is_cut_short = true }
   if not model.is_cut_short { model.games.push(next) }
@@ -82,15 +94,17 @@ fn write_in_both(edit journal: Journal, edit model: History, move: Move) {
 
 test "the journal agrees with a plain history of games" (steps: Steps) {
   var journal = Journal {}
-  var models =
-    [Hillside.first_fold, :vicuna_pass].map(place => History { place, games: [place.deal()] })
+  var models = [Hillside.near(:first_fold), :near(:vicuna_pass), :far(242), :far(243)].map(
+    place => History { place, games: [place.deal()] }
+  )
+  var open = 0
 
   // Random pieces seldom settle a herd, so every run begins by building a pen.
   pen: List<Choice> = [
     :lay(2, 6, 2, 1), :lay(0, 4, 4, 2), :lay(0, 4, 2, 0), :lay(1, 3, 3, 0), :lay(0, 4, 2, 3),
   ]
   for step in pen.map(choice => Step.play(choice)) + steps {
-    edit model = models[Int(journal.hillside)]
+    edit model = models[open]
     match step {
       :play(choice) => play_in_both(edit journal, edit model, choice.move())
       :write_in(choices) => {
@@ -107,12 +121,15 @@ test "the journal agrees with a plain history of games" (steps: Steps) {
         model.is_cut_short = false
       }
       :reload => journal = json.decode<Journal>(json.encode(journal))
-      :cross => journal.hillside = models[1 - Int(journal.hillside)].place
+      :cross(to) => {
+        open = to
+        journal.go_to(models[open].place)
+      }
     }
 
-    expect journal.game() == models[Int(journal.hillside)].now()
+    expect journal.game() == models[open].now()
     for kept in models {
-      expect journal.best.get(kept.place.name) == kept.best
+      expect journal.best.get(kept.place.name()) == kept.best
       expect journal.replay_on(kept.place).is_cut_short == kept.is_cut_short
     }
   }

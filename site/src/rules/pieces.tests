@@ -1,6 +1,6 @@
 import ./grid { ends_of }
 import ./helpers { section }
-import ./hillsides { Hillside }
+import ./near { Near }
 
 fn laid(recipe: Str, x: Int, y: Int, pose: Pose = Pose {}) -> List<Section>? {
   Piece(recipe).sections(Placement { top_left: Corner { x, y }, pose })
@@ -71,7 +71,7 @@ fn span_of(built: Section) -> Span {
 }
 
 test "every dealt piece covers the edges that a plain model does, in every pose and place" {
-  game = each(Hillside.all).deal()
+  game = each(Near.all).layout().deal()
   pose = Pose { turns: Turns(each(0..4)), is_flipped: each(false, true) }
   for piece in game.hand + game.pile {
     for x in -1..=12 {

@@ -15,19 +15,34 @@ pub fn draw_ground(edit dice: Rng, herds: Int) -> Watered? {
   // Patches of grass spread from the pools, and from enough other places to make six.
   var springs = List<Square>()
   for _ in 0..6 {
-    springs.push(try any_square(
-      edit dice,
-      square => land.ground[square] == :scree and springs.all(other => squares_apart(square, other) >= 4),
-    ))
+    springs.push(
+      try any_square(
+        edit dice,
+        square => land.ground[square] == :scree
+          and springs.all(other => squares_apart(square, other) >= 4),
+      )
+    )
   }
 
   pools = springs[..herds + 1]
-  for spring in springs { land.ground[spring] = if pools.has(spring) { :water } else { :meadow } }
+  for spring in springs {
+    land.ground[spring] = if pools.has(spring) { :water } else { :meadow }
+  }
+
   for i, spring in springs {
     var patch: List<Square> = [spring]
-    if pools.has(spring) and one_in(edit dice, 4) { spread(edit dice, edit land, edit patch, :water, 1) }
+    if pools.has(spring) and one_in(edit dice, 4) {
+      spread(edit dice, edit land, edit patch, :water, 1)
+    }
+
     spread(edit dice, edit land, edit patch, :meadow, from_to(edit dice, 1, 2))
-    spread(edit dice, edit land, edit patch, :tussock, from_to(edit dice, 2, 4) + if i < herds { 1 } else { 0 })
+    spread(
+      edit dice,
+      edit land,
+      edit patch,
+      :tussock,
+      from_to(edit dice, 2, 4) + if i < herds { 1 } else { 0 },
+    )
   }
 
   Watered { land, pools }
