@@ -14,14 +14,7 @@
 .hillside:hover, .hillside[aria-pressed="true"] { border-color: var(--primary) }
 
 strong { padding: 0.3rem 0.6rem 0 }
-.record {
-  display: flex;
-  align-items: center;
-  justify-content: space-between;
-  padding-inline: 0.6rem;
-}
 
 @media (max-width: 44rem) {
   .hillsides { grid-template-columns: 1fr 1fr; font-size: 0.8rem }
-  small { font-size: 0.7rem }
 }

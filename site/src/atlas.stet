@@ -1,12 +1,18 @@
 // Choosing a hillside.
 import widgets/dialog { Dialog }
-import ./art/stars { Stars }
 import ./art/terrain { Terrain }
+import ./far_atlas { FarAtlas }
 import ./play
+import ./record { Record }
 import ./rules/hillsides { Hillside }
 import ./rules/near { Near }
 
 pub view Atlas(on.close) {
+  fn choose(hillside: Hillside) {
+    play.go_to(hillside)
+    on.close()
+  }
+
   <Dialog class="wide-dialog" aria-label="Hillsides" on.close={on.close()}>
     <header>
       <h2>"Hillsides"</h2>
@@ -19,25 +25,18 @@ pub view Atlas(on.close) {
         <button
           class="plain hillside hillside-{near.name}"
           aria-pressed={hillside == play.hillside}
-          on.click={
-            play.go_to(hillside)
-            on.close()
-          }
+          on.click={choose(hillside)}
         >
           <Postcard near={near} best={play.best_on(hillside)}/>
         </button>
       }
     </div>
+    <FarAtlas on.choose={choose(value)}/>
   </Dialog>
 }
 
 view Postcard(near: Near, best: Int?) {
   <Terrain ground={near.layout().highland.land.ground}/>
   <strong>"{Int(near) + 1}. {near.title}"</strong>
-  <span class="record">
-    <small class="muted">
-      if best is some(total) { "Best: {total}" } else { "Not yet settled" }
-    </small>
-    <Stars earned={best.map(total => near.targets().stars_for(total)) else 0}/>
-  </span>
+  <Record best={best} targets={near.targets()}/>
 }

@@ -3,7 +3,7 @@ import test_tabs { BrowserTab, css, open_blank_tab, open_tab }
 import ./rules/game { Move }
 import ./rules/helpers { played }
 import ./rules/journal { Attempt, Journal }
-import ./steps { hold, lay }
+import ./steps { far_journal, go_far, hold, lay }
 
 with test_tabs
 
@@ -48,6 +48,7 @@ test "however a save is damaged, either its game is shown or the player is told"
     whole + "x",
     whole.replace("first_fold", "lost_valley"),
     whole.replace("lay", "dig"),
+    whole.replace(`"attempts"`, `"far":500,"attempts"`),
     whole.replace(`"turns":0`, `"turns":4`),
     whole.replace(`"x":4`, `"x":"4"`),
   )
@@ -84,6 +85,19 @@ test "a game stops before a refused move, and only its own hillside says so" {
   expect notices(tab) == []
   go_to(tab, "first_fold")
   expect tab.is_visible("5 left") and notices(tab) == [cut_short]
+}
+
+test "a far hillside's game stops before a refused move too, and the next one says nothing" {
+  tab = open_with_text(json.encode(far_journal(242, moves: [
+    :discard(0), :discard(7), :discard(0),
+  ])))
+  expect tab.is_visible("9 left") and notices(tab) == [cut_short]
+  go_far(tab, "243")
+  expect notices(tab) == []
+  go_to(tab, "far_242")
+  expect tab.is_visible("9 left") and notices(tab) == [cut_short]
+  tab.click("Undo")
+  expect tab.is_visible("10 left") and notices(tab) == [] and tab.is_disabled("Undo")
 }
 
 test "a move, an undo or a fresh start acts on the game as shown, and drops the rest for good" {

@@ -1,5 +1,6 @@
 // The game in progress, which is saved in the browser after every move.
 import storage
+import ./rules/far { FarNumber }
 import ./rules/game { Move }
 import ./rules/hillsides { Hillside }
 import ./rules/journal { Journal }
@@ -19,6 +20,8 @@ pub live is_shuffled = @journal.value.attempt_on(@hillside).seed is not none
 
 pub fn go_to(place: Hillside) { @journal.change(it => it.go_to(place)) }
 pub fn best_on(place: Hillside) -> Int? { @journal.value.best_on(place) }
+pub fn far_played() -> List<FarNumber> { @journal.value.far_played() }
+pub fn far_surprises() -> List<FarNumber> { @journal.value.far_surprises() }
 
 pub fn make_move(move: Move) {
   shown = @hillside

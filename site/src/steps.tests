@@ -18,6 +18,12 @@ pub fn far_journal(number: FarNumber, moves: List<Move> = []) -> Journal {
   journal
 }
 
+pub fn go_far(tab: BrowserTab, typed: Str) {
+  tab.click(css(".chooser"))
+  tab.type("Far hillside number", typed)
+  tab.click("Go")
+}
+
 // The picture's coordinates for a place that's measured in squares from the map's top left corner.
 pub fn in_picture(x: F64, y: F64) -> (F64, F64) { (24.0 + 72.0 * x, 104.0 + 72.0 * y) }
 

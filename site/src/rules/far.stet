@@ -4,6 +4,7 @@
 // Saved games depend on every draw here and in far/, and on their order. far.tests notices if any
 // hillside changes.
 import random { Rng }
+import unicode
 import ./far/chance { from_to, one_of }
 import ./far/cutting { cut_into_pieces }
 import ./far/fences { draw_fences }
@@ -25,6 +26,13 @@ const spare_recipes = "ww w>w www ww>w w>ww w>w>w w>w<w wd w>s d>d"
 
 pub fn far_numbers() -> List<FarNumber> {
   List.filled_by(last_far - first_far + 1, i => FarNumber(first_far + i))
+}
+
+// Three digits, with any spaces round them.
+pub fn read_far_number(typed: Str) -> FarNumber? {
+  digits = unicode.trim(typed)
+  if digits.size != 3 { return none }
+  FarNumber.of(try digits.bytes.parse_digits(10))
 }
 
 pub fn far_layout(number: FarNumber) -> Layout {

@@ -8,6 +8,22 @@ fn hundred(herds: Int) -> List<FarNumber> { far_numbers().filter(number => numbe
 
 expect far_numbers().size == 400 and far_numbers()[0] == 100 and far_numbers()[399] == 499
 
+test "each number is read from its three digits, with or without spaces round them" {
+  for number in 100..=499 {
+    for typed in ["{number}", " {number} ", "\t{number}\u{a0}"] {
+      expect read_far_number(typed) == FarNumber(number)
+    }
+  }
+}
+
+test "nothing else is read as a number" {
+  for typed in [
+    "99", "099", "500", "", "   ", "0242", "2.5", "24x", "+242", "+42", "2 42", "2e2", "２４２",
+  ] {
+    expect read_far_number(typed) is none
+  }
+}
+
 test "each far hillside starts with the creatures and the deal that its number calls for" {
   herds = each(1..=4)
   for number in hundred(herds) {

@@ -1,7 +1,7 @@
 // What's saved. A game is kept as its moves and is played again through the rules when it's needed,
 // so no saved text, however it was edited, can bring back a wall that the rules refuse.
 import json { Json }
-import ./far { FarNumber }
+import ./far { FarNumber, far_numbers }
 import ./game { Game, Move }
 import ./hillsides { Hillside }
 import ./near { Near }
@@ -42,6 +42,20 @@ pub fn Journal.best_on(self, place: Hillside) -> Int? { @best.get(place.name()) 
 
 pub fn Journal.attempt_on(self, place: Hillside) -> Attempt {
   @attempts.get(place.name()) else Attempt {}
+}
+
+// The far hillsides that the chooser lists.
+pub fn Journal.far_played(self) -> List<FarNumber> {
+  far_numbers().filter(number => @has_played(:far(number)))
+}
+
+// Those that "Surprise me" may open.
+pub fn Journal.far_surprises(self) -> List<FarNumber> {
+  far_numbers().filter(number => not @has_played(:far(number)) and @far != number)
+}
+
+fn Journal.has_played(self, place: Hillside) -> Bool {
+  not @attempt_on(place).moves.is_empty() or @best_on(place) is not none
 }
 
 pub fn Journal.game(self) -> Game { @replay_on(@hillside()).game }
