@@ -16,6 +16,9 @@ import ./words { piece_name }
 pub var is_open = false
 
 pub view ShowAWay() {
+  // Looking at a way never changes a game, a best score or a star.
+  claim never uses Storage
+
   <div class="panel offer">
     <span class="muted">"How can it be won?"</span>
     <button aria-haspopup="dialog" on.click={@is_open = true}>

@@ -25,17 +25,32 @@ const most_pieces = 22
 const spare_recipes = "ww w>w www ww>w w>ww w>w>w w>w<w wd w>s d>d"
 
 pub fn far_numbers() -> List<FarNumber> {
-  List.filled_by(last_far - first_far + 1, i => FarNumber(first_far + i))
+  claim every number: FarNumber { result.has(number) }
+  claim every i in 0..result.size { result[i] == first_far + i }
+
+  numbers = List.filled_by(last_far - first_far + 1, i => FarNumber(first_far + i))
+  prove every number: FarNumber { numbers[number - first_far] == number }
+  numbers
 }
 
 // Three digits, with any spaces round them.
 pub fn read_far_number(typed: Str) -> FarNumber? {
+  spec trimmed = unicode.trim(typed)
+  claim every number: FarNumber {
+    (result == number)
+      == (trimmed.size == 3
+        and trimmed[0] == '0' + number / 100
+        and trimmed[1] == '0' + number / 10 % 10
+        and trimmed[2] == '0' + number % 10)
+  }
+
   digits = unicode.trim(typed)
   if digits.size != 3 { return none }
   FarNumber.of(try digits.bytes.parse_digits(10))
 }
 
-pub fn far_layout(number: FarNumber) -> Layout {
+// It reaches nothing outside itself, so the number is all that it can go by.
+pub fn far_layout(number: FarNumber) -> Layout uses nothing {
   var dice = random.new(number)
   loop {
     if draw_layout(edit dice, number / 100) is some(layout) { return layout }
@@ -44,7 +59,13 @@ pub fn far_layout(number: FarNumber) -> Layout {
 
 pub fn far_targets(number: FarNumber) -> Targets { targets_for(way_totals[number - first_far]) }
 
-fn targets_for(way_total: Int) -> Targets {
+fn targets_for(way_total: Size) -> Targets {
+  claim 0 <= 90 * way_total - 100 * result.two_stars < 100
+  claim 0 <= 97 * way_total - 100 * result.three_stars < 100
+
+  // Rounding never puts the third star beyond the way.
+  claim result.stars_for(way_total) == 3
+
   Targets { two_stars: way_total * 90 / 100, three_stars: way_total * 97 / 100 }
 }
 

@@ -16,6 +16,9 @@ pub fn Hillside.name(self) -> Text {
   }
 }
 
+// So no two hillsides share a game or a best score.
+pub proof fn names_differ(a: Hillside, b: Hillside) { claim (a.name() == b.name()) == (a == b) }
+
 pub fn Hillside.title(self) -> Text {
   match self {
     :near(near) => near.title

@@ -46,11 +46,18 @@ pub fn Journal.attempt_on(self, place: Hillside) -> Attempt {
 
 // The far hillsides that the chooser lists.
 pub fn Journal.far_played(self) -> List<FarNumber> {
+  claim every number: FarNumber { result.has(number) == has_move_or_best(self, number) }
+  claim every i in 1..result.size { result[i - 1] < result[i] }
+
   far_numbers().filter(number => @has_played(:far(number)))
 }
 
 // Those that "Surprise me" may open.
 pub fn Journal.far_surprises(self) -> List<FarNumber> {
+  claim every number: FarNumber {
+    result.has(number) == (not has_move_or_best(self, number) and @hillside() != :far(number))
+  }
+
   far_numbers().filter(number => not @has_played(:far(number)) and @far != number)
 }
 
@@ -105,6 +112,11 @@ pub fn Journal.start_over(edit self, place: Hillside, seed: u32?) {
   claim differs_only_on(place, self, old self)
 
   @attempts[place.name()] = Attempt { seed }
+}
+
+spec fn has_move_or_best(journal: Journal, number: FarNumber) -> Bool {
+  name = Hillside.far(number).name()
+  journal.best.has(name) or (journal.attempts.get(name) is some(attempt) and attempt.moves.size > 0)
 }
 
 // The rules allow every one of its moves.

@@ -3,6 +3,7 @@ import ./game { Game, Move }
 import ./land { Section }
 import ./layout { Layout }
 import ./pieces { Piece }
+import ./replay { played_out }
 
 // `laid` is the edges that the piece covers, or none if it's discarded.
 pub data Step { move: Move, piece: Piece, laid: List<Section>?, after: Game }
@@ -15,9 +16,17 @@ pub fn Way.game_after(self, moves: Int) -> Game {
 
 // Plans are part of the program, so one that the rules refuse is a bug.
 pub fn way_of(layout: Layout) -> Way {
+  claim result.dealt == layout.deal() and result.steps.size == layout.plan.size
+  claim every i, step in result.steps { is_true_to(result.game_after(i), step) }
+  claim result.game_after(result.steps.size).pieces_left() == 0
+
   dealt = layout.deal()
   var game = dealt, steps = List<Step>()
-  for planned in layout.plan {
+  for done, planned in layout.plan {
+    invariant steps.size == done and game == after_steps(dealt, steps, done)
+    invariant game.pieces_left() == layout.plan.size - done
+    invariant every i, step in steps { is_true_to(after_steps(dealt, steps, i), step) }
+
     piece = planned.piece
     slot = game.hand.find(piece) else panic("the plan's piece is in the hand")
     move: Move = if planned.placement is some(placement) {
@@ -32,4 +41,21 @@ pub fn way_of(layout: Layout) -> Way {
   }
 
   Way { dealt, steps }
+}
+
+// The rules allow the step's move and give its game, and what it shows is what the move does.
+spec fn is_true_to(before: Game, step: Step) -> Bool {
+  land = before.highland.land
+  played_out(before, [step.move]) == step.after and match step.move {
+    :lay(slot, _) => before.hand.get(slot) == step.piece
+      and step.laid is some(sections)
+      and step.after.highland.land == land.with_sections(sections)
+    :discard(slot) =>
+      before.hand.get(slot) == step.piece and step.laid is none and step.after.highland.land == land
+    :finish => false
+  }
+}
+
+spec fn after_steps(dealt: Game, steps: [Step], count: Int) -> Game {
+  if count == 0 { dealt } else { steps[count - 1].after }
 }

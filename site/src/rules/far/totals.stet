@@ -1,7 +1,7 @@
 // What each far hillside's way totals, in order of number. They're written out so that the chooser
 // can rate four hundred best scores without making and playing four hundred hillsides. far.tests
 // checks every one.
-pub const way_totals: [Int; 400] = [
+pub const way_totals: [Size; 400] = [
   // From 100.
   117, 103, 109, 123, 107, 107, 107, 113, 104, 106, 116, 106, 113, 126, 104, 111, 116, 106, 111,
   112, 118, 107, 109, 109, 103, 99, 115, 118, 124, 113, 116, 99, 118, 112, 118, 110, 98, 106, 120,
