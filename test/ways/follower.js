@@ -1,0 +1,93 @@
+// Runs in the page. It plays as a person would, knowing only what "Show a way" draws.
+
+const all = (selector) => [...document.querySelectorAll(selector)];
+const textOf = (selector) => all(selector)[0]?.textContent;
+const button = (label) => all("button").findLast((element) => element.textContent == label);
+
+// Lets the page redraw.
+function settle() {
+  const { port1, port2 } = new MessageChannel();
+  return new Promise((resolve) => ((port1.onmessage = resolve), port2.postMessage(null)));
+}
+
+async function click(element) {
+  element.click();
+  await settle();
+}
+
+async function press(key, times = 1) {
+  for (let i = 0; i < times; i++) {
+    all("#map")[0].dispatchEvent(new KeyboardEvent("keydown", { key, bubbles: true }));
+  }
+  await settle();
+}
+
+// Returns the milliseconds from pressing Go until the hillside has been drawn.
+async function openFar(number) {
+  await click(all(".chooser")[0]);
+  const field = all(".far input")[0];
+  field.value = number;
+  field.dispatchEvent(new Event("input", { bubbles: true }));
+
+  const start = performance.now();
+  await click(button("Go"));
+  await new Promise(requestAnimationFrame);
+  await settle();
+  return performance.now() - start;
+}
+
+async function openNear(name) {
+  await click(all(".chooser")[0]);
+  await click(all(`.hillside-${name}`)[0]);
+}
+
+// Each section's barrier and middle, in half squares from the map's top left corner.
+function sectionsIn(group) {
+  return all(`${group} .section`).map((section) => {
+    const { e, f } = section.transform.baseVal[0].matrix;
+    return [section.dataset.barrier, Math.round((e - 24) / 36), Math.round((f - 104) / 36)];
+  });
+}
+
+const least = (sections, axis) => Math.min(...sections.map((section) => section[axis]));
+const isSame = (a, b) => `${a.toSorted()}` == `${b.toSorted()}`;
+const picture = (holder) => holder.querySelector(".piece-picture").innerHTML;
+
+async function readWay() {
+  await click(button("Show a way"));
+  const moves = [];
+  while (!button("Next").disabled) {
+    await click(button("Next"));
+    const points = textOf(".tally").split(": ")[1];
+    moves.push({ piece: picture(all(".used")[0]), marked: sectionsIn(".marked"), points });
+  }
+
+  await click(button("Close"));
+  return moves;
+}
+
+async function layOn(marked) {
+  await press("ArrowUp");
+  for (const turn of "rrrrfrrrr") {
+    for (const [axis, back, on] of [[1, "ArrowLeft", "ArrowRight"], [2, "ArrowUp", "ArrowDown"]]) {
+      const squares = Math.floor((least(marked, axis) - least(sectionsIn(".held"), axis)) / 2);
+      await press(squares < 0 ? back : on, Math.abs(squares));
+    }
+
+    if (isSame(sectionsIn(".held"), marked)) return press("Enter");
+    await press(turn);
+  }
+
+  throw new Error(`the piece doesn't fit ${marked}`);
+}
+
+// Makes the moves that the way shows, and returns the hillside's title and the stars that it ends on.
+async function followWay() {
+  for (const { piece, marked, points } of await readWay()) {
+    await click(all(".slot").find((slot) => picture(slot) == piece));
+    await (marked.length ? layOn(marked) : click(button("Discard")));
+    if (textOf(".total") != points) throw new Error(`it's ${textOf(".total")}, and not ${points}`);
+  }
+
+  return [textOf(".chooser"), all(".ending .star.earned").length];
+}
