@@ -6,7 +6,8 @@ It's a web page of HTML and SVG, written in Stet. Stet's pages are experimental,
 
     stet run --watch    # serves it at http://127.0.0.1:8080, and needs Node 22.15 or later
     stet test           # runs the tests, some of them in Chromium
-    stet test --scripts # also watches the alpacas move, and needs Python 3
+    stet test --scripts # also plays the built site, and needs Python 3
+    slow/all_ways.sh    # wins all 400 far hillsides in Chromium, in about five minutes
     stet prove          # proves the claims
     stet release        # writes the site to site/dist
 
@@ -26,7 +27,7 @@ Once a game is over, Shuffle deals its pieces in a new order, which Start over a
 
 A new piece replaces whatever is under it. Points come from settled herds, snug pastures, short walks for the herders, folds that the fox can't reach, and unbroken wild ranges. "How to play" has the numbers.
 
-The drawing hides nothing that has to be counted. A loose herd stands clear of its fold's tufts, and a herd's flag covers no opening. Once a game is over, the scoreboard says what would have earned the next star.
+A loose herd stands clear of its fold's tufts, and a herd's flag covers no opening, so it's lowered when there's one on the fold's north side. Once a game is over, the scoreboard says what would have earned the next star.
 
 ## Far hillsides
 
@@ -42,13 +43,14 @@ They're numbered 100 to 499, and the number alone settles the map, the creatures
 
 ## Show a way
 
-Every hillside offers it at any time. It opens at the bare hillside, and steps through a way to three stars, marking each piece that's laid and showing each that's discarded. The way is always for the pieces unshuffled, and says so if yours are shuffled. The game's keys do nothing while it's open. If another tab opens a different hillside, it begins again with that one's way.
+Every hillside offers it at any time, under the hand or the result. It opens at the bare hillside, and steps through a way to three stars, marking each piece that's laid and showing each that's discarded. The way is always for the pieces unshuffled, and says so if yours are shuffled. The game's keys do nothing while it's open. If another tab opens a different hillside, it begins again with that one's way.
 
 ## Saves
 
 - The browser keeps each hillside's game, shuffle and best score, and all of its tabs play the same game.
 - A save that can't be read isn't salvaged. Every hillside starts afresh, and a notice says so until the page next saves.
 - A game stops just before the first saved move that the rules refuse, and its hillside says so. The next move, Undo or fresh start there acts on the game as shown, and drops the rest for good. If no move is left to undo, Undo and its key do nothing, but Start over is still offered. Other hillsides and all best scores are untouched.
+- A tab that has been open since before there were far hillsides still reads the save, and keeps their games. It shows the last near hillside that was open.
 - A browser that's killed may lose its last minute of moves.
 
 ## What must always hold
@@ -90,7 +92,17 @@ Every hillside offers it at any time. It opens at the bare hillside, and steps t
 
 - Replaying a list of moves gives the game of just those moves, in order, up to the first that's refused. It counts as cut short exactly when one is.
 - A move that's accepted is added to those that were replayed, undoing drops just the last of them, and starting over empties the list. After any of them, the rules allow every move on the list. None of them lowers a best score or touches any hillside but the one that it's given.
+- No two hillsides are saved under one name, and opening one changes no game or best score.
 - The page never starts a hillside over until the player has said yes.
+
+**Far hillsides and ways**
+
+- Making a far hillside reaches nothing outside itself, such as a clock, the browser's random numbers or a save. The compiler checks that.
+- Given a way's total, the targets are 90% and 97% of it, rounded down, and that total earns three stars. That each hillside's total is its way's is only tested.
+- What's typed is read as a number exactly when, once it's trimmed, it's the three digits of one from 100 to 499.
+- The chooser's list is just the far hillsides with a saved move or a best score, in order. "Surprise me" draws from all the rest but the open one.
+- A way starts from the unshuffled deal and uses it up. Each step's piece is the one that its move takes from the hand, and the sections that it marks are what that move builds. That its moves are legal is checked on every call.
+- Nothing in "Show a way" can write to the save. The compiler checks that too. That the game's keys do nothing while it's open is only tested.
 
 Finding ranges, rooms and routes, checking for water, and judging the herds and wild ranges are proved to end and never to panic. The other claims hold for calls that return.
 
@@ -102,30 +114,35 @@ The proofs stop at these.
 - Which edges a piece covers once it's turned and flipped, and whether it fits on the map. Every dealt piece is compared with a plain model, in every pose and place.
 - The order of the deal, and which order each way of starting over gives.
 - How many points each thing is worth, their total, the second and third stars, and when a new best score is recorded.
-- That three stars can be won on each hillside, by playing a plan that does it. That's for the deal as written. A shuffle has the same pieces, but its order may put three stars out of reach.
+- That three stars can be won on each of the 406 hillsides, by playing its way. That's for the deal as written. A shuffle has the same pieces, but its order may put three stars out of reach.
+- The rules of a far hillside's map, creatures, deal and way, which are tried on all four hundred. So is that making one ends, and a fingerprint of them all notices if any changes. How varied the folds and pens are is measured on 200 to 299.
+- That what "Show a way" draws is enough to win by, and that a far hillside opens within a second. test/ways.py reads the drawing and plays it in Chromium, on the near hillsides and eight far ones, and slow/all_ways.sh on them all.
+- That a loose herd covers no tuft, and a flag no opening, on the near hillsides.
 - Keeping the moves in the browser, and replaying each hillside's from its own deal. Generated runs of moves, with some written into the save unchecked, are compared with a plain history of games, which also checks that a legal move is accepted and that a best score was really reached. A sample save checks that a seed still gives the same shuffle.
 - The notices about a save that can't be read, or a game that's cut short.
 - That two tabs play one game, and that each control acts on the hillside that its own tab showed.
 - That each lens and floor plan asks for its own species' rooms, and draws them in the right place. The tests read back all five species' tints, outlines and door arrows on a hillside where no two have the same range, and their tracks too.
 - That each alpaca is drawn on a tuft of its own, and that the line under the map names the herds that would be called in.
-- That no alpaca is seen crossing a crag or a barrier. Page tests skip animations, so test/motion.py watches where their feet are on each frame in Chromium, through games on all six hillsides.
+- That no alpaca is seen crossing a crag or a barrier. Page tests skip animations, so test/motion.py watches where their feet are on each frame in Chromium, through games on all six near hillsides. The far ones and "Show a way" use the same drawing, but aren't watched.
 - Everything else that the page draws and says, and its pointer, touch and keyboard controls. The tests' browser has no pen, so a pen's events are written out by hand.
 
 ## What's checked as it runs
 
-- A hillside's map and pieces are checked each time it's dealt, and an unknown symbol or a resident with no water panics. The tests deal all six.
+- A hillside's map and pieces are checked each time it's dealt, and an unknown symbol or a resident with no water panics. The tests deal them all.
+- A way is played through the rules each time it's shown, and a refused move panics.
 - A save is checked each time it's read, and its moves each time they're replayed.
 - Any index or sum that isn't proved safe has a guard, which panics.
 
 ## The code
 
-- site/src/rules/ has the rules, with no vars or views. Begin with land.stet, range.stet, highland.stet and pasture.stet. The maps and their deals are in hillsides.stet.
+- site/src/rules/ has the rules, with no vars or views. Begin with land.stet, range.stet, highland.stet and pasture.stet. The six near maps, with their deals and plans, are in near.stet.
+- site/src/rules/far.stet makes a far hillside from its number, by the steps in far/. It chooses pens on drawn ground, fences them, and cuts the fences up to be the deal, so the way is known from the start.
 - site/src/art/ has the drawings.
 - The rest of site/src/ is the page. Most of its state is in play.stet and held.stet.
 
-A game is saved as its moves, so changing a hillside's map or deal changes the games that people have saved on it.
+A game is saved as its moves, so changing a hillside's map or deal changes the games that people have saved on it. Nearly any change to far.stet or far/ would change the far ones, so leave those as they are.
 
-The page uses Stet's look, icons, dialog, tabs, tooltips, shortcuts, list keys and data table. It leaves three parts that might have fitted:
+The page uses Stet's look, icons, dialog, tabs, tooltips, shortcuts, list keys and data table. The list of far hillsides isn't a data table, since it's buttons in one fixed order, like the near ones. The page leaves three other parts that might have fitted:
 
 - extra/undo, since undoing is just dropping the last saved move, which also works after a reload.
 - widgets/toasts, since a warning has to show before a piece is laid, and go as soon as it's moved. A notice about a save has to stay for just as long as it's true, and cover nothing.

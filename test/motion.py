@@ -14,7 +14,7 @@ sys.dont_write_bytecode = True
 sys.path.insert(0, str(HELPERS))
 from browser import find_chromium, open_site
 
-# These are the three-star plans of site/src/rules/hillsides.tests, and their totals.
+# These are the three-star plans of site/src/rules/near.stet, and their totals.
 PLANS = {
     "first_fold": ("4,2,0 4,4,2,f 4,2,1,f 5,3,2,f - -", 114),
     "vicuna_pass": ("- 4,2,3,f 6,4,1,f 8,4,3 - - 5,2,1 5,4,2,f 6,2,1,f -", 149),
