@@ -45,6 +45,12 @@ They're numbered 100 to 499, and the number alone settles the map, the creatures
 
 Every hillside offers it at any time, under the hand or the result. It opens at the bare hillside, and steps through a way to three stars, marking each piece that's laid and showing each that's discarded. The way is always for the pieces unshuffled, and says so if yours are shuffled. The game's keys do nothing while it's open. If another tab opens a different hillside, it begins again with that one's way.
 
+"Carry on from here" closes it, and makes that hillside's game just the way's moves up to the one shown, with the pieces unshuffled. They're saved and undone like the player's own, and the map gets the focus.
+
+- It's disabled at move 0 and at the last move.
+- It records no best score, even if every herd is settled. The next move is scored as usual.
+- It asks first if it would drop any of the hillside's saved moves, even a discard or one that can't be replayed, since Undo couldn't bring them back. A no leaves the game as it is, and the way open at the same move. It doesn't ask if there are no moves, or if the pieces are unshuffled and the moves are just the first of those that it makes.
+
 ## Saves
 
 - The browser keeps each hillside's game, shuffle and best score, and all of its tabs play the same game.
@@ -61,6 +67,8 @@ Every hillside offers it at any time, under the hand or the result. It opens at 
 - Every far hillside can be won with three stars, by making just the moves that "Show a way" shows.
 - A number always gives the same hillside.
 - Looking at a way never changes a game, a best score or a star.
+- Carrying on from a move gives exactly the game that making the way's moves up to it gives.
+- Carrying on changes no best score, and no other hillside.
 
 ## What's proved
 
