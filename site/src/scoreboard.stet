@@ -29,6 +29,7 @@ pub view Scoreboard() {
 
 fn next_goal() -> Text {
   match play.stars {
+    0 if play.game.is_over() => "Settling every herd would have earned the first star."
     0 => "Settle every herd for the first star."
     1 => goal_of(play.hillside.targets().two_stars, "second")
     2 => goal_of(play.hillside.targets().three_stars, "third")

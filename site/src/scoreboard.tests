@@ -38,6 +38,18 @@ test "a closed pen settles the herd, and each part of the score is shown" {
   expect tab.texts(css(".goal")) == ["113 points would have earned a third star."]
 }
 
+test "a game that ends with a herd loose says what would have earned the first star" {
+  tab = open_tab("/")
+  for _ in 0..6 {
+    expect tab.texts(css(".goal")) == ["Settle every herd for the first star."]
+    tab.click("Discard")
+  }
+
+  expect tab.texts(css(".goal")) == ["Settling every herd would have earned the first star."]
+  tab.click("Undo")
+  expect tab.texts(css(".goal")) == ["Settle every herd for the first star."]
+}
+
 test "a finished game says what would have earned the second star, until it's undone" {
   tab = open_tab("/")
   build_most_of_a_pen(tab)
