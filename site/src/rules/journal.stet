@@ -11,6 +11,8 @@ import ./score { score_of }
 // `seed` is none unless the pieces were shuffled.
 pub data Attempt { seed: u32? = none, moves: List<Move> = [] }
 
+pub data WouldDropMoves {}
+
 // The maps go by a hillside's name. `best` has the highest total reached with every herd settled.
 // `far` is the hillside that's open, or else `near` is. They're saved apart so that a tab left open
 // since before there were far hillsides can still read the save, and doesn't start it afresh.
@@ -112,6 +114,17 @@ pub fn Journal.start_over(edit self, place: Hillside, seed: u32?) {
   claim differs_only_on(place, self, old self)
 
   @attempts[place.name()] = Attempt { seed }
+}
+
+// Makes the game the first `count` moves of the hillside's way. This only ever adds moves, so a
+// game that has left the way, or gone further along it, has to be started over first.
+pub fn Journal.carry_on(edit self, place: Hillside, count: Int) {
+  moves = place.way().first_moves(count)
+  attempt = @attempt_on(place)
+  is_on_the_way = attempt.seed is none and moves.starts_with(attempt.moves)
+  if not attempt.moves.is_empty() and not is_on_the_way { fail WouldDropMoves {} }
+
+  @attempts[place.name()] = Attempt { moves }
 }
 
 spec fn has_move_or_best(journal: Journal, number: FarNumber) -> Bool {

@@ -19,6 +19,40 @@ test "a higher total replaces the best score" {
   expect journal.best.get("first_fold") == 114
 }
 
+test "carrying on from a move saves what making the moves up to it does, but no best score" {
+  place = each(Near.all.map(near => Hillside.near(near)) + [Hillside.far(100), Hillside.far(437)])
+  var by_hand = Journal {}
+  for done, step in place.way().steps {
+    by_hand.play(place, step.move)
+    var carried = Journal {}
+    carried.carry_on(place, done + 1)
+    expect carried == Journal { attempts: by_hand.attempts }
+  }
+}
+
+test "carrying on adds to a game that's on the way, and unshuffles one that has no moves" {
+  var journal = played(:first_fold, each("", "4,2,0", "4,2,0 4,4,2,f 4,2,1,f"))
+  if journal.attempts.is_empty() { journal.start_over(:near(:first_fold), 7) }
+  journal.carry_on(:near(:first_fold), 3)
+  expect journal == played(:first_fold, "4,2,0 4,4,2,f 4,2,1,f")
+}
+
+test "carrying on is refused if it would drop a move, or give one a different piece" {
+  place = Hillside.near(:first_fold)
+  way = place.way()
+  var journal = Journal {}
+  journal.attempts["first_fold"] = each(
+    played(:first_fold, "7,4,0").attempt_on(place),
+    Attempt { moves: [:discard(0)] },
+    Attempt { moves: way.first_moves(4) },
+    Attempt { moves: way.first_moves(1) + [:discard(7)] },
+    Attempt { seed: 7, moves: way.first_moves(1) },
+  )
+  before = copy journal
+  expect journal.carry_on(place, 3) fails WouldDropMoves {}
+  expect journal == before
+}
+
 const sample_save: Str = embed "sample_save.json"
 
 // A shuffled game is saved as its seed, so a change to how Stet shuffles would garble every one.
@@ -59,13 +93,30 @@ fn Choice.move(self) -> Move {
 // Two hillsides are near, and two far.
 type Place = Int where 0 <= it < 4
 
+// The shortest of their ways has six moves.
+type WayMove = Int where 1 <= it <= 5
+
 // `write_in` adds moves to the save without asking the rules, as another version might.
-type Step = play(Choice) | write_in(Choices) | undo | start_over(u32?) | reload | cross(Place)
+type Step =
+  | play(Choice)
+  | write_in(Choices)
+  | undo
+  | start_over(u32?)
+  | reload
+  | cross(Place)
+  | carry_on(WayMove)
 
 type Steps = List<Step> where it.size <= 12
 
 // A plain model keeps every game that a hillside has been through, and never plays a move twice.
-data History { place: Hillside, games: List<Game>, best: Int? = none, is_cut_short: Bool = false }
+data History {
+  place: Hillside,
+  games: List<Game>,
+  moves: List<Move> = [],
+  is_shuffled: Bool = false,
+  best: Int? = none,
+  is_cut_short: Bool = false,
+}
 
 fn History.now(self) -> Game { @games[@games.size - 1] }
 
@@ -78,6 +129,7 @@ fn play_in_both(edit journal: Journal, edit model: History, move: Move) {
 
   journal.play(model.place, move)
   model.games.push(next)
+  model.moves.push(move)
   model.is_cut_short = false
   score = score_of(next.highland)
   if score.is_every_herd_settled() and score.total() > (model.best else -1) {
@@ -89,7 +141,34 @@ fn write_in_both(edit journal: Journal, edit model: History, move: Move) {
   journal.attempts.get_or_insert(model.place.name(), Attempt {}).moves.push(move)
   var next = model.now()
   next.play(move) catch _ { model.is_cut_short = true }
-  if not model.is_cut_short { model.games.push(next) }
+  if not model.is_cut_short {
+    model.games.push(next)
+    model.moves.push(move)
+  }
+}
+
+// If it's refused, the player says yes to starting over.
+fn carry_on_in_both(edit journal: Journal, edit model: History, count: Int) {
+  var carried = History { place: model.place, games: [model.place.deal()], best: model.best }
+  for step in model.place.way().steps[..count] {
+    var next = carried.now()
+    next.play(step.move)
+    carried.games.push(next)
+    carried.moves.push(step.move)
+  }
+
+  var drops_a_move = model.is_cut_short
+  for i, move in model.moves {
+    if model.is_shuffled or carried.moves.get(i) != move { drops_a_move = true }
+  }
+
+  if drops_a_move {
+    expect journal.carry_on(model.place, count) fails WouldDropMoves {}
+    journal.start_over(model.place, none)
+  }
+
+  journal.carry_on(model.place, count)
+  model = carried
 }
 
 test "the journal agrees with a plain history of games" (steps: Steps) {
@@ -113,13 +192,16 @@ test "the journal agrees with a plain history of games" (steps: Steps) {
       :undo => {
         journal.undo(model.place)
         if model.games.size > 1 { model.games.pop() }
+        model.moves.pop()
         model.is_cut_short = false
       }
       :start_over(seed) => {
         journal.start_over(model.place, seed)
         model.games = [model.place.deal(seed: seed)]
+        (model.moves, model.is_shuffled) = ([], seed is not none)
         model.is_cut_short = false
       }
+      :carry_on(count) => carry_on_in_both(edit journal, edit model, count)
       :reload => journal = json.decode<Journal>(json.encode(journal))
       :cross(to) => {
         open = to

@@ -14,6 +14,8 @@ pub fn Way.game_after(self, moves: Int) -> Game {
   if moves == 0 { @dealt } else { @steps[moves - 1].after }
 }
 
+pub fn Way.first_moves(self, count: Int) -> List<Move> { @steps[..count].map(step => step.move) }
+
 // Plans are part of the program, so one that the rules refuse is a bug.
 pub fn way_of(layout: Layout) -> Way {
   claim result.dealt == layout.deal() and result.steps.size == layout.plan.size
