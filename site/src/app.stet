@@ -19,7 +19,14 @@ import ./walkthrough { ShowAWay }
 claim before play.start_over { dialog.confirm returned true }
 claim before play.shuffle { dialog.confirm returned true }
 claim before play.unshuffle { dialog.confirm returned true }
-claim never uses Journal.start_over except [play.start_over, play.shuffle, play.unshuffle]
+claim before play.start_over_and_carry_on { dialog.confirm returned true }
+
+claim never uses Journal.start_over except [
+  play.start_over,
+  play.shuffle,
+  play.unshuffle,
+  play.start_over_and_carry_on,
+]
 
 view Page() {
   <div class="page light" on.keydown={keys.press(event)}>

@@ -42,7 +42,7 @@ view Rules() {
     <li>"No piece may leave anyone without a route to water. Routes have to stay on the map."</li>
     <li>"Choose an animal above the map to see where it can go."</li>
     <li>
-      "If you're stuck, “Show a way” steps through one way to three stars, and leaves your game as it is."
+      "If you're stuck, “Show a way” steps through one way to three stars, and leaves your game as it is. “Carry on from here” replaces your game with the way's moves so far, for you to finish."
     </li>
   </ul>
 }

@@ -31,10 +31,11 @@ test "the guide gives the points that the score's own tests expect" {
   expect tab.has_text(css(".halves"), "less 2 for each spare tuft")
 }
 
-test "the guide mentions Show a way" {
+test "the guide mentions Show a way, and carrying on from it" {
   tab = open_tab("/")
   tab.click("How to play")
   expect tab.has_text(css(".halves"), "“Show a way” steps through one way to three stars")
+  expect tab.has_text(css(".halves"), "“Carry on from here”")
 }
 
 test "the guide says that a herd is called in, and how the rim works" {

@@ -46,3 +46,17 @@ pub fn shuffle(place: Hillside) {
 }
 
 pub fn unshuffle(place: Hillside) { @journal.change(it => it.start_over(place, none)) }
+
+// Returns false, and changes nothing, if a move would be dropped. That's judged by the newest save,
+// which may have moves from another tab that this one hasn't shown.
+pub fn try_carrying_on(place: Hillside, count: Int) -> Bool {
+  @journal.change(it => it.carry_on(place, count)) catch _ { return false }
+  true
+}
+
+pub fn start_over_and_carry_on(place: Hillside, count: Int) {
+  @journal.change(it => {
+    it.start_over(place, none)
+    it.carry_on(place, count) catch _ { panic("a fresh game has no moves to drop") }
+  })
+}

@@ -90,6 +90,8 @@ test "every control changes the hillside that's shown, and not one that another 
   (plan, presses) = each(
     ("", "Discard"),
     ("", "up, enter"),
+    ("", "Show a way, Next, Carry on from here"),
+    ("-", "Show a way, Next, Carry on from here, Take it down"),
     ("-", "Undo"),
     ("-", "ctrl+z"),
     ("-", "Start over, Take it down"),

@@ -9,7 +9,7 @@
 .moves { display: grid; justify-items: center; gap: 0.6rem; margin-top: 0.5rem }
 .picture {
   position: relative;
-  width: min(100%, (100dvh - 17rem) * 840 / 632);
+  width: min(100%, (100dvh - 19.5rem) * 840 / 632);
   min-width: min(100%, 18rem);
   overflow: hidden;
   border-radius: 12px;
@@ -22,6 +22,7 @@
 }
 
 .stepper { display: grid; grid-template-columns: auto 1fr auto; align-items: center; gap: 0.5rem; width: 100% }
+.carry-on { grid-column: 1 / -1; justify-self: center }
 #way-status { display: flex; align-items: center; justify-content: center; gap: 0.7rem; min-height: 4rem; border-radius: 10px }
 #way-status p { margin: 0 }
 .tally { font-size: 1.1rem; font-weight: 600; font-variant-numeric: tabular-nums }
@@ -36,6 +37,7 @@
   .stepper { grid-template-columns: 1fr 1fr }
   #way-status { grid-area: 1 / 1 / 2 / 3; justify-content: start; min-height: 4.5rem }
   .tally { font-size: 0.95rem }
+  .carry-on { justify-self: stretch }
 }
 
 /* A phone that's held sideways has the buttons beside the map. */

@@ -1,6 +1,7 @@
-// "Show a way": a look at how the open hillside can be won, apart from the player's own game.
+// "Show a way": a look at how the open hillside can be won, and carrying on from any move of it.
 import icons { Icon }
 import widgets/dialog { Dialog }
+import ./afresh
 import ./art/geometry { picture_height, picture_width }
 import ./art/residents { Residents }
 import ./art/stonework { PiecePicture, Sections }
@@ -16,8 +17,8 @@ import ./words { piece_name }
 pub var is_open = false
 
 pub view ShowAWay() {
-  // Looking at a way never changes a game, a best score or a star.
-  claim never uses Storage
+  // Looking at a way never changes a game, a best score or a star. Only carrying on saves.
+  claim never uses Storage except [play.try_carrying_on, play.start_over_and_carry_on]
 
   <div class="panel offer">
     <span class="muted">"How can it be won?"</span>
@@ -92,8 +93,29 @@ view Moves(hillside: Hillside) {
       >
         "Next"<Icon name={icons.chevron_right}/>
       </button>
+      <button
+        class="carry-on"
+        disabled={@made == 0 or @made == @way.steps.size}
+        on.click={carry_on(hillside, @made)}
+      >
+        "Carry on from here"
+      </button>
     </div>
   </div>
+}
+
+// A no leaves the way open, so that the player doesn't lose their place in it.
+action carry_on(place: Hillside, count: Int) {
+  skip if running
+
+  if not play.try_carrying_on(place, count) {
+    question = "Replace your game on {place.title()} with the way up to move {count}?"
+    if not await afresh.confirm_taking_down(question) { return }
+    play.start_over_and_carry_on(place, count)
+  }
+
+  @is_open = false
+  Window.focus("map")
 }
 
 fn deed(step: Step) -> Text {
