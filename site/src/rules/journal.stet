@@ -7,6 +7,7 @@ import ./hillsides { Hillside }
 import ./near { Near }
 import ./replay { Replay, played_out, replay_of }
 import ./score { score_of }
+import ./way { first_moves_lead_there }
 
 // `seed` is none unless the pieces were shuffled.
 pub data Attempt { seed: u32? = none, moves: List<Move> = [] }
@@ -119,7 +120,31 @@ pub fn Journal.start_over(edit self, place: Hillside, seed: u32?) {
 // Makes the game the first `count` moves of the hillside's way. This only ever adds moves, so a
 // game that has left the way, or gone further along it, has to be started over first.
 pub fn Journal.carry_on(edit self, place: Hillside, count: Int) {
+  spec way = place.way()
+  spec before = old @attempt_on(place)
+  claim if succeeds {
+    @attempt_on(place).seed is none
+      and @attempt_on(place).moves.size == count
+      and every i, move in @attempt_on(place).moves { move == way.steps[i].move }
+  }
+
+  claim if succeeds {
+    played_out(place.deal(), @attempt_on(place).moves) == way.game_after(count)
+  }
+
+  claim @best == old @best and differs_only_on(place, self, old self)
+  claim if fails { identical(self, old self) }
+  claim succeeds == every i, move in before.moves {
+    before.seed is none and i < count and move == way.steps[i].move
+  }
+
+  // Every move that was saved is still there, and is made with the same deal.
+  claim every i, move in before.moves {
+    @attempt_on(place).moves.get(i) == move and @attempt_on(place).seed == before.seed
+  }
+
   moves = place.way().first_moves(count)
+  proof first_moves_lead_there(way, count)
   attempt = @attempt_on(place)
   is_on_the_way = attempt.seed is none and moves.starts_with(attempt.moves)
   if not attempt.moves.is_empty() and not is_on_the_way { fail WouldDropMoves {} }

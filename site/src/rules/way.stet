@@ -45,6 +45,18 @@ pub fn way_of(layout: Layout) -> Way {
   Way { dealt, steps }
 }
 
+// Making a way's first moves, one after another, gives the game that it shows after them.
+pub proof fn first_moves_lead_there(way: Way, count: Int) {
+  require 0 <= count <= way.steps.size
+  require every i, step in way.steps { is_true_to(way.game_after(i), step) }
+  claim played_out(way.dealt, way.first_moves(count)) == way.game_after(count)
+
+  if count > 0 {
+    first_moves_lead_there(way, count - 1)
+    prove way.first_moves(count)[..count - 1] == way.first_moves(count - 1)
+  }
+}
+
 // The rules allow the step's move and give its game, and what it shows is what the move does.
 spec fn is_true_to(before: Game, step: Step) -> Bool {
   land = before.highland.land
