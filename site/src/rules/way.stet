@@ -51,10 +51,7 @@ pub proof fn first_moves_lead_there(way: Way, count: Int) {
   require every i, step in way.steps { is_true_to(way.game_after(i), step) }
   claim played_out(way.dealt, way.first_moves(count)) == way.game_after(count)
 
-  if count > 0 {
-    first_moves_lead_there(way, count - 1)
-    prove way.first_moves(count)[..count - 1] == way.first_moves(count - 1)
-  }
+  if count > 0 { first_moves_lead_there(way, count - 1) }
 }
 
 // The rules allow the step's move and give its game, and what it shows is what the move does.
