@@ -49,7 +49,8 @@ Every hillside offers it at any time, under the hand or the result. It opens at 
 
 - It's disabled at move 0 and at the last move.
 - It records no best score, even if every herd is settled. The next move is scored as usual.
-- It asks first if it would drop any of the hillside's saved moves, even a discard or one that can't be replayed, since Undo couldn't bring them back. A no leaves the game as it is, and the way open at the same move. It doesn't ask if there are no moves, or if the pieces are unshuffled and the moves are just the first of those that it makes.
+- It asks first if the player's own game would be lost, even one of only discards or one that's cut short, since Undo couldn't bring it back. A no leaves the game as it is, and the way open at the same move.
+- It doesn't ask if the hillside has no moves, shuffled or not, or if the game is one that the way passes through, at or before the move shown.
 
 ## Saves
 

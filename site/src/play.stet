@@ -47,8 +47,8 @@ pub fn shuffle(place: Hillside) {
 
 pub fn unshuffle(place: Hillside) { @journal.change(it => it.start_over(place, none)) }
 
-// Returns false, and changes nothing, if a move would be dropped. That's judged by the newest save,
-// which may have moves from another tab that this one hasn't shown.
+// Returns false, and changes nothing, if the player's game would be lost. That's judged by the
+// newest save, which may have moves from another tab that this one hasn't shown.
 pub fn try_carrying_on(place: Hillside, count: Int) -> Bool {
   @journal.change(it => it.carry_on(place, count)) catch _ { return false }
   true
@@ -57,6 +57,6 @@ pub fn try_carrying_on(place: Hillside, count: Int) -> Bool {
 pub fn start_over_and_carry_on(place: Hillside, count: Int) {
   @journal.change(it => {
     it.start_over(place, none)
-    it.carry_on(place, count) catch _ { panic("a fresh game has no moves to drop") }
+    it.carry_on(place, count) catch _ { panic("a fresh game has nothing to lose") }
   })
 }

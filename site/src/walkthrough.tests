@@ -278,8 +278,8 @@ test "carrying on asks before it drops a move, and a no keeps the game and the p
     == json.encode(Journal { ..played(:first_fold, "4,2,0 4,4,2,f 4,2,1,f"), best: journal.best })
 }
 
-test "carrying on further along the way doesn't ask" {
-  tab = open_saved(played(:first_fold, "4,2,0"))
+test "carrying on further along the way doesn't ask, however the pieces were posed" {
+  tab = open_saved(played(:first_fold, each("4,2,0", "4,2,0 4,4,2,f 4,2,1")))
   carry_on_from(tab, 3)
   expect_game(tab, 69, 3)
   carry_on_from(tab, 5)

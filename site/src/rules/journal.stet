@@ -12,7 +12,7 @@ import ./way { first_moves_lead_there }
 // `seed` is none unless the pieces were shuffled.
 pub data Attempt { seed: u32? = none, moves: List<Move> = [] }
 
-pub data WouldDropMoves {}
+pub data WouldLoseGame {}
 
 // The maps go by a hillside's name. `best` has the highest total reached with every herd settled.
 // `far` is the hillside that's open, or else `near` is. They're saved apart so that a tab left open
@@ -117,37 +117,43 @@ pub fn Journal.start_over(edit self, place: Hillside, seed: u32?) {
   @attempts[place.name()] = Attempt { seed }
 }
 
-// Makes the game the first `count` moves of the hillside's way. This only ever adds moves, so a
-// game that has left the way, or gone further along it, has to be started over first.
+// Makes the game the first `count` moves of the hillside's way. A game that those don't pass
+// through would be lost, so it has to be started over first.
 pub fn Journal.carry_on(edit self, place: Hillside, count: Int) {
-  spec way = place.way()
-  spec before = old @attempt_on(place)
+  spec its_way = place.way()
+  spec before = (old self).replay_on(place)
+  spec made = before.moves.size
   claim if succeeds {
     @attempt_on(place).seed is none
       and @attempt_on(place).moves.size == count
-      and every i, move in @attempt_on(place).moves { move == way.steps[i].move }
+      and every i, move in @attempt_on(place).moves { move == its_way.steps[i].move }
   }
 
   claim if succeeds {
-    played_out(place.deal(), @attempt_on(place).moves) == way.game_after(count)
+    played_out(place.deal(), @attempt_on(place).moves) == its_way.game_after(count)
   }
 
   claim @best == old @best and differs_only_on(place, self, old self)
   claim if fails { identical(self, old self) }
-  claim succeeds == every i, move in before.moves {
-    before.seed is none and i < count and move == way.steps[i].move
+  claim succeeds
+    == (not before.is_cut_short
+      and (made == 0 or (made <= count and before.game == its_way.game_after(made))))
+
+  // Undo can bring back whatever the player had made.
+  claim if succeeds and made > 0 {
+    made <= count and played_out(place.deal(), @attempt_on(place).moves[..made]) == before.game
   }
 
-  // Every move that was saved is still there, and is made with the same deal.
-  claim every i, move in before.moves {
-    @attempt_on(place).moves.get(i) == move and @attempt_on(place).seed == before.seed
-  }
-
-  moves = place.way().first_moves(count)
+  way = place.way()
+  moves = way.first_moves(count)
   proof first_moves_lead_there(way, count)
-  attempt = @attempt_on(place)
-  is_on_the_way = attempt.seed is none and moves.starts_with(attempt.moves)
-  if not attempt.moves.is_empty() and not is_on_the_way { fail WouldDropMoves {} }
+
+  // Games are compared, and not moves, since a piece may cover the same edges in several poses.
+  own = @replay_on(place)
+  done = own.moves.size
+  is_on_the_way = done == 0 or (done <= count and own.game == way.game_after(done))
+  if own.is_cut_short or not is_on_the_way { fail WouldLoseGame {} }
+  proof first_moves_lead_there(way, done)
 
   @attempts[place.name()] = Attempt { moves }
 }

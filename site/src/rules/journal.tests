@@ -30,14 +30,16 @@ test "carrying on from a move saves what making the moves up to it does, but no 
   }
 }
 
+// The last plan lays the straight wall on the same edges as the way does, but doesn't flip it.
 test "carrying on adds to a game that's on the way, and unshuffles one that has no moves" {
-  var journal = played(:first_fold, each("", "4,2,0", "4,2,0 4,4,2,f 4,2,1,f"))
+  var journal =
+    played(:first_fold, each("", "4,2,0", "4,2,0 4,4,2,f 4,2,1,f", "4,2,0 4,4,2,f 4,2,1"))
   if journal.attempts.is_empty() { journal.start_over(:near(:first_fold), 7) }
   journal.carry_on(:near(:first_fold), 3)
   expect journal == played(:first_fold, "4,2,0 4,4,2,f 4,2,1,f")
 }
 
-test "carrying on is refused if it would drop a move, or give one a different piece" {
+test "carrying on is refused if it would lose a game that the way doesn't pass through" {
   place = Hillside.near(:first_fold)
   way = place.way()
   var journal = Journal {}
@@ -49,7 +51,7 @@ test "carrying on is refused if it would drop a move, or give one a different pi
     Attempt { seed: 7, moves: way.first_moves(1) },
   )
   before = copy journal
-  expect journal.carry_on(place, 3) fails WouldDropMoves {}
+  expect journal.carry_on(place, 3) fails WouldLoseGame {}
   expect journal == before
 }
 
@@ -109,14 +111,7 @@ type Step =
 type Steps = List<Step> where it.size <= 12
 
 // A plain model keeps every game that a hillside has been through, and never plays a move twice.
-data History {
-  place: Hillside,
-  games: List<Game>,
-  moves: List<Move> = [],
-  is_shuffled: Bool = false,
-  best: Int? = none,
-  is_cut_short: Bool = false,
-}
+data History { place: Hillside, games: List<Game>, best: Int? = none, is_cut_short: Bool = false }
 
 fn History.now(self) -> Game { @games[@games.size - 1] }
 
@@ -129,7 +124,6 @@ fn play_in_both(edit journal: Journal, edit model: History, move: Move) {
 
   journal.play(model.place, move)
   model.games.push(next)
-  model.moves.push(move)
   model.is_cut_short = false
   score = score_of(next.highland)
   if score.is_every_herd_settled() and score.total() > (model.best else -1) {
@@ -141,10 +135,7 @@ fn write_in_both(edit journal: Journal, edit model: History, move: Move) {
   journal.attempts.get_or_insert(model.place.name(), Attempt {}).moves.push(move)
   var next = model.now()
   next.play(move) catch _ { model.is_cut_short = true }
-  if not model.is_cut_short {
-    model.games.push(next)
-    model.moves.push(move)
-  }
+  if not model.is_cut_short { model.games.push(next) }
 }
 
 // If it's refused, the player says yes to starting over.
@@ -154,16 +145,10 @@ fn carry_on_in_both(edit journal: Journal, edit model: History, count: Int) {
     var next = carried.now()
     next.play(step.move)
     carried.games.push(next)
-    carried.moves.push(step.move)
   }
 
-  var drops_a_move = model.is_cut_short
-  for i, move in model.moves {
-    if model.is_shuffled or carried.moves.get(i) != move { drops_a_move = true }
-  }
-
-  if drops_a_move {
-    expect journal.carry_on(model.place, count) fails WouldDropMoves {}
+  if model.is_cut_short or (model.games.size > 1 and not carried.games.has(model.now())) {
+    expect journal.carry_on(model.place, count) fails WouldLoseGame {}
     journal.start_over(model.place, none)
   }
 
@@ -192,13 +177,11 @@ test "the journal agrees with a plain history of games" (steps: Steps) {
       :undo => {
         journal.undo(model.place)
         if model.games.size > 1 { model.games.pop() }
-        model.moves.pop()
         model.is_cut_short = false
       }
       :start_over(seed) => {
         journal.start_over(model.place, seed)
         model.games = [model.place.deal(seed: seed)]
-        (model.moves, model.is_shuffled) = ([], seed is not none)
         model.is_cut_short = false
       }
       :carry_on(count) => carry_on_in_both(edit journal, edit model, count)
