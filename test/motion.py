@@ -114,6 +114,19 @@ def fox_country_is_played_and_undone(player):
     assert player.squares_grazed() == [(1, 2)] * 6 + [(7, 3)] * 7
 
 
+def fox_country_is_carried_on(player):
+    """Many walls go up at once, and then come down, round herds that have to move."""
+    player.open_afresh("fox_country")
+    for count, asks in [(11, False), (3, True)]:
+        player.press("Show a way")
+        for _ in range(count):
+            player.press("Next")
+        player.press("Carry on from here")
+        if asks:
+            player.press("Take it down")
+        assert player.tab.run("all('.slot, .pile li').length") == 12 - count
+
+
 def every_hillside_is_played_with_slips(player):
     """Random pieces are laid among the grazing herds and undone, on the way to three stars."""
     chance = random.Random(1)
@@ -159,6 +172,7 @@ def main():
             a_wall_shuts_two_alpacas_in,
             a_ditch_trims_a_pasture,
             fox_country_is_played_and_undone,
+            fox_country_is_carried_on,
             every_hillside_is_played_with_slips,
         ]:
             player.doing = case.__name__.replace("_", " ")

@@ -1,5 +1,6 @@
 #!/usr/bin/env python3
 """A far hillside opens within a second, and the moves that "Show a way" draws win three stars.
+Carrying on from a way gives the game that making its moves does.
 
 This plays the built site: the six near hillsides, and every fiftieth far one. With --all, which
 slow/all_ways.sh passes, it plays all four hundred.
@@ -30,15 +31,18 @@ def main():
             signal.alarm(120)
             tab.run(f"openNear('{name}')")
             assert tab.run("followWay()")[1] == 3, name
+            tab.run("carryOnLate()")
 
-        slowest = 0
+        slowest = slowest_carry = 0
         for number in numbers:
             signal.alarm(120)
             slowest = max(slowest, tab.run(f"openFar({number})"))
             assert slowest < 1000, f"{number} took {slowest:.0f} ms to open"
             assert tab.run("followWay()") == [f"Far Hillside {number}", 3], number
+            slowest_carry = max(slowest_carry, tab.run("carryOnLate()"))
 
     print(f"Won {len(numbers)} far hillsides. The slowest opened in {slowest:.0f} ms.")
+    print(f"The slowest to carry on took {slowest_carry:.0f} ms.")
 
 
 main()

@@ -28,12 +28,7 @@ async function openFar(number) {
   const field = all(".far input")[0];
   field.value = number;
   field.dispatchEvent(new Event("input", { bubbles: true }));
-
-  const start = performance.now();
-  await click(button("Go"));
-  await new Promise(requestAnimationFrame);
-  await settle();
-  return performance.now() - start;
+  return timed("Go");
 }
 
 async function openNear(name) {
@@ -90,4 +85,31 @@ async function followWay() {
   }
 
   return [textOf(".chooser"), all(".ending .star.earned").length];
+}
+
+// Returns the milliseconds from pressing this until the game has been drawn.
+async function timed(label) {
+  const start = performance.now();
+  await click(button(label));
+  await new Promise(requestAnimationFrame);
+  await settle();
+  return performance.now() - start;
+}
+
+// Once the way has been followed, this undoes its last three moves and carries on from the last but
+// one. That has to give the game that was made by hand, without asking. Returns how long it took.
+async function carryOnLate() {
+  const game = () => [textOf(".sidebar"), sectionsIn(".built")].join();
+  await click(button("Undo"));
+  const byHand = game();
+  for (let i = 0; i < 2; i++) await click(button("Undo"));
+
+  await click(button("Show a way"));
+  while (!button("Next").disabled) await click(button("Next"));
+  await click(button("Back"));
+  const time = await timed("Carry on from here");
+
+  if (game() != byHand) throw new Error("carrying on gave a different game");
+  if (document.activeElement.id != "map") throw new Error("the map doesn't have the focus");
+  return time;
 }
