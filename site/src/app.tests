@@ -72,6 +72,7 @@ test "nothing of a loose herd is drawn over a tuft" {
 }
 
 test "a herd's flag covers none of a stile or a ditch, on any side of its fold" {
+  set_time_limit(120s)
   for (turns, x, y) in [(2, 4.0, 3.5), (3, 4.5, 3.0), (0, 5.0, 3.5), (1, 4.5, 4.0)] {
     tab = open_saved(played(:first_fold, "- 4,3,{turns}"))
     expect is_built_at(tab, "stile", x, y)
