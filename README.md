@@ -7,7 +7,7 @@ It's a web page of HTML and SVG, written in Stet. Stet's pages are experimental,
     stet run --watch    # serves it at http://127.0.0.1:8080, and needs Node 22.15 or later
     stet test           # runs the tests, some of them in Chromium
     stet test --scripts # also plays the built site, and needs Python 3
-    slow/all_ways.sh    # wins all 400 far hillsides in Chromium, in about five minutes
+    slow/all_ways.sh    # wins all 400 far hillsides in Chromium, in about 13 minutes
     stet prove          # proves the claims
     stet release        # writes the site to site/dist
 
@@ -111,7 +111,9 @@ Every hillside offers it at any time, under the hand or the result. It opens at 
 - What's typed is read as a number exactly when, once it's trimmed, it's the three digits of one from 100 to 499.
 - The chooser's list is just the far hillsides with a saved move or a best score, in order. "Surprise me" draws from all the rest but the open one.
 - A way starts from the unshuffled deal and uses it up. Each step's piece is the one that its move takes from the hand, and the sections that it marks are what that move builds. That its moves are legal is checked on every call.
-- Nothing in "Show a way" can write to the save. The compiler checks that too. That the game's keys do nothing while it's open is only tested.
+- Nothing in "Show a way" can write to the save, except by carrying on. The compiler checks that too. That only its own button carries on, and that the game's keys do nothing while it's open, are only tested.
+- Carrying on from a move saves just the way's moves up to it, unshuffled. The rules allow them all, and they give the game that the way has at that move. It changes no best score, and no other hillside.
+- Carrying on goes ahead without starting over exactly when the game isn't cut short, and either has no moves or is one that the way passes through by that move. Undo can then bring that game back. Otherwise nothing changes until the player has said yes.
 
 Finding ranges, rooms and routes, checking for water, and judging the herds and wild ranges are proved to end and never to panic. The other claims hold for calls that return.
 
@@ -126,13 +128,14 @@ The proofs stop at these.
 - That three stars can be won on each of the 406 hillsides, by playing its way. That's for the deal as written. A shuffle has the same pieces, but its order may put three stars out of reach.
 - The rules of a far hillside's map, creatures, deal and way, which are tried on all four hundred. So is that making one ends, and a fingerprint of them all notices if any changes. How varied the folds and pens are is measured on 200 to 299.
 - That what "Show a way" draws is enough to win by, and that a far hillside opens within a second. test/ways.py reads the drawing and plays it in Chromium, on the near hillsides and eight far ones, and slow/all_ways.sh on them all.
+- That "Carry on from here" is given the hillside and the move that are shown, when it's disabled, and where it leaves the focus. The same two scripts carry on from each way's last move but one, and compare that with the game that they made by hand.
 - That a loose herd covers no tuft, and a flag no opening, on the near hillsides.
 - Keeping the moves in the browser, and replaying each hillside's from its own deal. Generated runs of moves, with some written into the save unchecked, are compared with a plain history of games, which also checks that a legal move is accepted and that a best score was really reached. A sample save checks that a seed still gives the same shuffle.
 - The notices about a save that can't be read, or a game that's cut short.
 - That two tabs play one game, and that each control acts on the hillside that its own tab showed.
 - That each lens and floor plan asks for its own species' rooms, and draws them in the right place. The tests read back all five species' tints, outlines and door arrows on a hillside where no two have the same range, and their tracks too.
 - That each alpaca is drawn on a tuft of its own, and that the line under the map names the herds that would be called in.
-- That no alpaca is seen crossing a crag or a barrier. Page tests skip animations, so test/motion.py watches where their feet are on each frame in Chromium, through games on all six near hillsides. The far ones and "Show a way" use the same drawing, but aren't watched.
+- That no alpaca is seen crossing a crag or a barrier. Page tests skip animations, so test/motion.py watches where their feet are on each frame in Chromium, through games on all six near hillsides, and while carrying on in one. The far ones and "Show a way" use the same drawing, but aren't watched.
 - Everything else that the page draws and says, and its pointer, touch and keyboard controls. The tests' browser has no pen, so a pen's events are written out by hand.
 
 ## What's checked as it runs
