@@ -73,6 +73,8 @@ Every hillside offers it at any time, under the hand or the result. It opens at 
 
 ## What's proved
 
+These are proved of the rules. Unless a line says otherwise, the page's use of them is only tested: that each control does the right thing to the right hillside, saves nothing else, and shows the answer.
+
 **Ranges**
 
 - A step never crosses a barrier that the species can't pass, and nothing else stops it but a crag or the rim. No two species have the same doors, and no two barriers let the same species through.
@@ -83,13 +85,13 @@ Every hillside offers it at any time, under the hand or the result. It opens at 
 **Herds**
 
 - A herd is settled exactly when it can't get to a bare or gated stretch of the rim, can reach water, and can reach a tuft for every alpaca that shares its range. So no settled alpaca can step out of its pasture, and no tuft is promised to two alpacas.
-- A settled herd is given as many tufts to stand on as it has alpacas, all in its pasture. It counts as called in exactly when the new land leaves no way from its fold to one of them.
+- A settled herd has a place in its pasture for each alpaca to stand. It's called in exactly when, with the new piece laid, one of those places can't be reached from its fold. That each place is a tuft of its own is only tested.
 
 **Water and moves**
 
-- On every highland that the program can hold, everyone has a route from home to water. A piece that fits on the map is refused only if it would break that, and those who are listed as thirsty are just those who'd be cut off.
+- Everyone always has a route from home to water. A piece that fits on the map is refused only if it would break that, and those who are listed as thirsty are just those who'd be cut off.
 - A refused move changes nothing. Laying changes only the edges that the piece covers, and no move takes a creature away or changes its home.
-- Laying or discarding uses up just the chosen piece, and the first of the pile takes its place. Any piece in the hand can be discarded, and any game that isn't over can be finished.
+- Laying or discarding uses up just the chosen piece, and the first of the pile takes its place. Any piece in the hand can be discarded, so every game can be played to its end.
 
 **The score**
 
@@ -100,22 +102,22 @@ Every hillside offers it at any time, under the hand or the result. It opens at 
 **Saved games**
 
 - Replaying a list of moves gives the game of just those moves, in order, up to the first that's refused. It counts as cut short exactly when one is.
-- A move that's accepted is added to those that were replayed, undoing drops just the last of them, and starting over empties the list. After any of them, the rules allow every move on the list. None of them lowers a best score or touches any hillside but the one that it's given.
+- An accepted move is added to the game's moves, Undo drops just the last one, and starting over drops them all. Each leaves only moves that the rules allow. None lowers a best score or changes another hillside.
 - No two hillsides are saved under one name, and opening one changes no game or best score.
-- The page never starts a hillside over until the player has said yes.
+- The page's code for starting over runs only after the player has said yes. That it takes down just the hillside that was asked about, and that nothing else on the page clears a game, are only tested.
 
 **Far hillsides and ways**
 
 - Making a far hillside reaches nothing outside itself, such as a clock, the browser's random numbers or a save. The compiler checks that.
-- Given a way's total, the targets are 90% and 97% of it, rounded down, and that total earns three stars. That each hillside's total is its way's is only tested.
+- A far hillside's targets are 90% and 97% of the total that's recorded for it, rounded down, so that total earns three stars. That its way really scores that total is only tested.
 - What's typed is read as a number exactly when, once it's trimmed, it's the three digits of one from 100 to 499.
 - The chooser's list is just the far hillsides with a saved move or a best score, in order. "Surprise me" draws from all the rest but the open one.
 - A way starts from the unshuffled deal and uses it up. Each step's piece is the one that its move takes from the hand, and the sections that it marks are what that move builds. That its moves are legal is checked on every call.
 - Nothing in "Show a way" can write to the save, except by carrying on. The compiler checks that too. That only its own button carries on, and that the game's keys do nothing while it's open, are only tested.
 - Carrying on from a move saves just the way's moves up to it, unshuffled. The rules allow them all, and they give the game that the way has at that move. It changes no best score, and no other hillside.
-- Carrying on goes ahead without starting over exactly when the game isn't cut short, and either has no moves or is one that the way passes through by that move. Undo can then bring that game back. Otherwise nothing changes until the player has said yes.
+- Carrying on needs a yes exactly when the player's game is cut short, or has moves and isn't one that the way passes through by the move shown. If it needs none, Undo can bring back whatever the player had built. A shuffle with no moves is dropped for good.
 
-Finding ranges, rooms and routes, checking for water, and judging the herds and wild ranges are proved to end and never to panic. The other claims hold for calls that return.
+Finding ranges, rooms and routes, checking for water, and judging the herds and wild ranges are proved to end and never to panic. For the rest, what's proved is that any answer is right, and not that there's always an answer.
 
 ## What's only tested
 
@@ -134,7 +136,7 @@ The proofs stop at these.
 - The notices about a save that can't be read, or a game that's cut short.
 - That two tabs play one game, and that each control acts on the hillside that its own tab showed.
 - That each lens and floor plan asks for its own species' rooms, and draws them in the right place. The tests read back all five species' tints, outlines and door arrows on a hillside where no two have the same range, and their tracks too.
-- That each alpaca is drawn on a tuft of its own, and that the line under the map names the herds that would be called in.
+- That each settled alpaca is drawn on a tuft of its own, and that the line under the map names the herds that would be called in.
 - That no alpaca is seen crossing a crag or a barrier. Page tests skip animations, so test/motion.py watches where their feet are on each frame in Chromium, through games on all six near hillsides, and while carrying on in one. The far ones and "Show a way" use the same drawing, but aren't watched.
 - Everything else that the page draws and says, and its pointer, touch and keyboard controls. The tests' browser has no pen, so a pen's events are written out by hand.
 
