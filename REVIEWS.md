@@ -26,3 +26,31 @@ All of it was in Chromium, on the built site.
 - Two tabs, with moves made while a question waits. A frozen tab, the browser's Back button, and a build from before the far hillsides reading today's save.
 - Double clicks on buttons and outside dialogs, Escape through two dialogs, Ctrl+Z under each dialog, and a small phone held both ways.
 - Gaps that README.md names: on all 400 far hillsides, no loose herd covers a tuft at the start, and no flag an opening at the way's end. On four of them, no alpaca was seen crossing a barrier.
+
+## 2027-01-08, at a160ee5
+
+A second look at the same code, in the places that the review above left out. One more small bug. The one above is still open.
+
+### Bug: in a light high-contrast theme, the names of the held piece and the open hillside can't be seen
+
+- **Input.** Turn on forced colors with a light scheme, as a light contrast theme does. It was done here by Chromium's emulation of `forced-colors: active` and `prefers-color-scheme: light`. Load the page and look at the hand, and then open the chooser.
+- **Right answer.** The held piece says "Stone wall", and the open hillside's card says "1. First Fold", as they do in ordinary colors and as the pieces and cards beside them do. People turn such a theme on in order to read.
+- **What it did.** Both names are white on white, so their places are blank. So is an open far hillside's name in the chooser's list, where there's no picture to know it by. Play still works. With a dark scheme, the held piece's name can be read.
+
+### For the owner to decide
+
+- **Should a pinch leave the piece where it's aimed?** On a phone, aim a piece and then spread two fingers on the map for a closer look. The page zooms, and the piece jumps to a finger. It isn't laid, but has to be aimed again.
+- **Should the map fit a short window that's used with a mouse?** At 853 by 533, which is 1280 by 800 zoomed to 150%, the map is taller than the window. The hand and the line that warns about water are both below it, out of sight while aiming at its upper rows.
+- **Should Finish leave the focus on the result?** Pressed by keyboard, it leaves the focus on nothing, and Tab starts again at the top of the page.
+
+### Tried, and found right
+
+All of it was in Chromium, on the built site. Touch, the pen and the themes were emulated.
+
+- Random play on near and far hillsides, with undoing, carrying on, lenses and changes of hillside. At 52 stops, the map, floor plans, pile, advice and scoreboard were just what a reload drew.
+- Fifteen window sizes from 320 by 568 to 1920 by 1000, stepping through two ways and carrying on in each. Dark mode, and text half as large again, where only the lenses' names were crowded on a small phone.
+- Double taps on "Lay it here" and "Carry on from here", even where Discard lies under the second tap. A long press, aiming while zoomed in, and a pen.
+- Enter held on Discard, Undo, Start over, "On to", Next, and on "Carry on from here" where it asks first. Each acted once, and no question was answered. Caps Lock, and a Cyrillic layout, where Ctrl+Z works and R doesn't.
+- Storage that's denied altogether: play goes on, with a notice. Storage that fills and is then freed: the next move saves the ones that were missed. A reload on a slow network leaves the save as it was.
+- 2,100 mouse moves under a lens, with laying and undoing between: the page gained no elements or listeners.
+- A gap that README.md names, that only the alpacas' feet are watched. Late in The Whole Mountain's way, a grazing head leans over a wall or ditch, but no body is across one.
