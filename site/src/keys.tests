@@ -1,4 +1,5 @@
 import test_tabs { BrowserTab, css, open_tab }
+import ./steps { aim, repeat_while_aiming }
 
 with test_tabs
 
@@ -51,4 +52,29 @@ test "the keys build nothing once the game is over" {
   for _ in 0..6 { tab.click("Discard") }
   press_all(tab, "n r f up enter")
   expect tab.count(css("#map .section")) == 0
+}
+
+test "Enter or Space that's held on the map lays one piece" {
+  tab = open_tab("/")
+  tab.focus(css("#map"))
+  for (key, x, left) in [("enter", 2.0, 5), ("space", 6.0, 4)] {
+    aim(tab, x, 5.0)
+    tab.key_down(key)
+    repeat_while_aiming(tab, key, x, 5.0)
+    tab.key_up(key)
+    expect tab.texts(css(".hand header .muted")) == ["{left} left"]
+  }
+}
+
+test "an arrow that's held keeps moving the piece" {
+  tab = open_tab("/")
+  first_span = css(".held .section:first-child")
+  press_all(tab, "up left left left")
+  pressed_thrice = tab.attribute(first_span, "transform")
+
+  press_all(tab, "escape up")
+  tab.key_down("left")
+  for _ in 0..2 { tab.key_repeat("left") }
+  tab.key_up("left")
+  expect tab.attribute(first_span, "transform") == pressed_thrice
 }

@@ -39,6 +39,20 @@ pub fn lay(tab: BrowserTab, x: F64, y: F64) {
   tab.pointer_up()
 }
 
+// Lets a key that's down repeat several times, while the mouse creeps over open ground from here.
+pub fn repeat_while_aiming(tab: BrowserTab, key: Str, x: F64, y: F64) {
+  for step in 0..4 {
+    if tab.count(css("dialog")) == 0 { aim(tab, x + F64(step) / 40.0, y) }
+    tab.key_repeat(key)
+  }
+}
+
+// What's saved of First Fold: how many moves, and its best score.
+pub fn first_folds_save(tab: BrowserTab) -> (Int, Int?) {
+  journal = json.decode<Journal>(tab.stored(:local, "walls-with-small-doors") else "\{}")
+  (journal.attempt_on(:near(:first_fold)).moves.size, journal.best_on(:near(:first_fold)))
+}
+
 // Chooses the first, second or third piece in the hand, and turns it.
 pub fn hold(tab: BrowserTab, place: Int, turns: Int = 0) {
   tab.click(css(".slot:nth-child({place})"))

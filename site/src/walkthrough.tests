@@ -5,7 +5,10 @@ import ./rules/helpers { played, section }
 import ./rules/journal { Attempt, Journal }
 import ./rules/near { Near }
 import ./rules/pieces { Piece }
-import ./steps { expect_flags_clear_of_openings, go_far, lay, open_saved }
+import ./steps {
+  aim, expect_flags_clear_of_openings, first_folds_save, go_far, lay, open_saved,
+  repeat_while_aiming,
+}
 
 with test_tabs
 
@@ -344,4 +347,38 @@ test "on a phone, carrying on brings the map back into view, with the focus" {
   // The browser scrolls by whole pixels, and the map's top may lie between two.
   map = tab.bounding_box(css("#map"))
   expect tab.is_focused(css("#map")) and map.y.round() >= 0.0 and map.y + map.height <= 568.0
+}
+
+fn hold_enter_to_carry_on(tab: BrowserTab, move: Int) {
+  tab.press_in("Show a way", "enter")
+  for _ in 0..move { tab.press("enter") }
+  tab.focus(carry)
+  tab.key_down("enter")
+}
+
+test "Enter that's held on Carry on from here lays nothing under a moving mouse" {
+  tab = open_tab("/")
+  aim(tab, 2.0, 5.0)
+  hold_enter_to_carry_on(tab, 4)
+  repeat_while_aiming(tab, "enter", 2.0, 5.0)
+  tab.key_up("enter")
+  expect_game(tab, 114, 2)
+  expect first_folds_save(tab) == (4, none)
+
+  tab.press("enter")
+  expect_game(tab, 114, 1)
+}
+
+test "Enter that's held on Carry on from here doesn't lay a piece that was already on the map" {
+  tab = open_tab("/")
+  carry_on_from(tab, 2)
+  tab.hover(css("h1"))
+  tab.press("up")
+  expect tab.count(css(".held")) == 1
+
+  hold_enter_to_carry_on(tab, 2)
+  for _ in 0..4 { tab.key_repeat("enter") }
+  tab.key_up("enter")
+  expect_game(tab, 69, 4)
+  expect first_folds_save(tab) == (2, none)
 }
