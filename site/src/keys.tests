@@ -1,5 +1,7 @@
 import test_tabs { BrowserTab, css, open_tab }
-import ./steps { aim, repeat_while_aiming }
+import ./rules/helpers { played }
+import ./rules/journal { Journal }
+import ./steps { aim, first_folds_save, in_picture, open_saved, repeat_while_aiming }
 
 with test_tabs
 
@@ -77,4 +79,45 @@ test "an arrow that's held keeps moving the piece" {
   for _ in 0..2 { tab.key_repeat("left") }
   tab.key_up("left")
   expect tab.attribute(first_span, "transform") == pressed_thrice
+}
+
+// These are the controls that make a move, or that can leave the focus on something that does.
+table Control     | target: Literal            | moves: Int | best: Int? {
+  map             | "#map"                     | 5          | 114
+  discard         | ".tools button:last-child" | 5          | 114
+  finish          | ".progress button"         | 5          | 114
+  lay_it_here     | ".hand .primary"           | 5          | 114
+  carry_on        | ".carry-on"                | 4          | none
+  yes_to_carry_on | "dialog .danger"           | 3          | none
+}
+
+test "however long a key is held on a control, it saves just what one press does" {
+  set_time_limit(120s)
+  (control, key) = (each(Control.all), each("enter", "space"))
+  tab = open_saved(Journal { ..played(:first_fold, "4,2,0 4,4,2,f 4,2,1,f 5,3,2,f"), best: Map() })
+  if control == :lay_it_here {
+    (across, down) = in_picture(2.0, 5.0)
+    tab.finger_down(css("#map"), across, down)
+    tab.finger_up()
+  } else {
+    aim(tab, 2.0, 5.0)
+  }
+
+  if control is :carry_on | :yes_to_carry_on {
+    tab.press_in("Show a way", "enter")
+    for _ in 0..control.moves { tab.press("enter") }
+    if control == :yes_to_carry_on { tab.press_in("Carry on from here", "enter") }
+  }
+
+  tab.focus(css(control.target))
+  tab.key_down(key)
+  if control == :lay_it_here {
+    // A mouse over the map would take that button away.
+    for _ in 0..4 { tab.key_repeat(key) }
+  } else {
+    repeat_while_aiming(tab, key, 2.0, 5.0)
+  }
+
+  tab.key_up(key)
+  expect first_folds_save(tab) == (control.moves, control.best)
 }
