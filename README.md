@@ -13,7 +13,7 @@ It's a web page of HTML and SVG, written in Stet. Stet's pages are experimental,
 
 ## Playing
 
-Choose one of your three pieces, turn or flip it, and click the map to lay it. With a finger or a pen, drag it into place and press "Lay it here". With a keyboard, tab to the map and use the arrows and Enter. The line under the map says what a piece would do before you lay it. Choose an animal above the map to tint the land as that animal knows it. Any move can be undone. Starting over can't, so it asks first.
+Choose one of your three pieces, turn or flip it, and click the map to lay it. With a finger or a pen, drag it into place and press "Lay it here". With a keyboard, tab to the map and use the arrows and Enter. A held arrow keeps moving the piece, but a held Enter or Space lays only one, and none if it went down on a button other than "Lay it here". The line under the map says what a piece would do before you lay it. Choose an animal above the map to tint the land as that animal knows it. Any move can be undone. Starting over can't, so it asks first.
 
 Once a game is over, Shuffle deals its pieces in a new order, which Start over and Play again then keep. Only the deal as written promises three stars, so a shuffled hillside always offers Unshuffle, which starts it over with that deal. Both ask first, and keep the best score.
 
@@ -69,7 +69,8 @@ Every hillside offers it at any time, under the hand or the result. It opens at 
 - A number always gives the same hillside.
 - Looking at a way never changes a game, a best score or a star.
 - Carrying on from a move gives exactly the game that making the way's moves up to it gives.
-- Carrying on changes no best score, and no other hillside.
+- Carrying on changes no best score, and no other hillside, however its button is pressed.
+- One press of a key lays one piece at most, however long it's held.
 
 ## What's proved
 
@@ -138,6 +139,7 @@ The proofs stop at these.
 - That each lens and floor plan asks for its own species' rooms, and draws them in the right place. The tests read back all five species' tints, outlines and door arrows on a hillside where no two have the same range, and their tracks too.
 - That each settled alpaca is drawn on a tuft of its own, and that the line under the map names the herds that would be called in.
 - That no alpaca is seen crossing a crag or a barrier. Page tests skip animations, so test/motion.py watches where their feet are on each frame in Chromium, through games on all six near hillsides, and while carrying on in one. The far ones and "Show a way" use the same drawing, but aren't watched.
+- That a held key saves just what one press does. Enter and Space are held on the map, and on each button that makes a move or carries on.
 - Everything else that the page draws and says, and its pointer, touch and keyboard controls. The tests' browser has no pen, so a pen's events are written out by hand.
 
 ## What's checked as it runs

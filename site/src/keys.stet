@@ -39,7 +39,8 @@ pub fn press_on_map(event: KeyEvent) {
     "ArrowRight" => held.nudge(:east)
     "ArrowDown" => held.nudge(:south)
     "ArrowLeft" => held.nudge(:west)
-    "Enter" | " " => held.lay()
+    // Only a fresh press lays a piece. A key that repeats here may even have gone down on a button.
+    "Enter" | " " => if not event.repeat { held.lay() }
     "Escape" => held.withdraw()
     else => return
   }
