@@ -123,3 +123,33 @@ test "The Whole Mountain leads on to 100, each far hillside to the next, and 499
     expect not tab.has_text(css(".ending"), "On to")
   }
 }
+
+test "Enter that's held on Finish leaves the focus on the result, a Tab from its first button" {
+  tab = open_tab("/")
+  tab.click("Show a way")
+  for _ in 0..4 { tab.click(css("dialog button", text: "Next")) }
+  tab.click("Carry on from here")
+  tab.focus("Finish")
+  tab.key_down("enter")
+  for _ in 0..4 { tab.key_repeat("enter") }
+  tab.key_up("enter")
+  expect tab.texts(css(".total")) == ["114 points"] and tab.count(css(".ending .star.earned")) == 3
+  expect tab.texts(css(".chooser")) == ["First Fold"] and tab.is_focused(css(".ending"))
+
+  tab.press("tab")
+  expect tab.is_focused("On to Vicuña Pass")
+}
+
+test "the last Discard leaves the focus on the result, and a reload doesn't" {
+  tab = open_tab("/")
+  tab.focus("Discard")
+  for _ in 0..6 { tab.press("enter") }
+  expect tab.texts(css(".ending h2")) == ["Night falls on a restless herd"]
+  expect tab.is_focused(css(".ending")) and tab.count(css("dialog")) == 0
+
+  tab.press("tab")
+  expect tab.is_focused("Play again")
+
+  tab.reload()
+  expect tab.is_visible(css(".ending")) and not tab.is_focused(css(".ending"))
+}
