@@ -153,3 +153,43 @@ test "the last Discard leaves the focus on the result, and a reload doesn't" {
   tab.reload()
   expect tab.is_visible(css(".ending")) and not tab.is_focused(css(".ending"))
 }
+
+// These are all the controls that can end a game.
+table LastPress | target: Literal            | then_focused: Literal {
+  finish        | ".progress button"         | ".ending"
+  discard       | ".tools button:last-child" | ".ending"
+  map           | "#map"                     | "#map"
+  lay_it_here   | ".hand .primary"           | "#map"
+}
+
+test "however a game is ended, the focus is on the result, or on the map if a piece was laid" {
+  set_time_limit(120s)
+  last = each(LastPress.all)
+  tab = open_with_a_pen()
+  if last == :lay_it_here { tab.tap(css("#map")) } else { tab.press_in(css("#map"), "up") }
+  if each(some("enter"), some("space"), none) is some(key) {
+    tab.press_in(css(last.target), key)
+  } else {
+    tab.click(css(last.target))
+  }
+
+  expect tab.is_visible(css(".ending")) and tab.is_focused(css(last.then_focused))
+}
+
+test "a result doesn't take the focus unless this tab has just ended its game" {
+  tab = open_tab("/")
+  tab.press_in("Discard", "enter")
+  expect tab.is_focused("Discard")
+
+  tab.focus("Show a way")
+  other = open_tab("/")
+  for _ in 0..5 { other.click("Discard") }
+  expect tab.is_visible(css(".ending")) and tab.is_focused("Show a way")
+
+  for name in ["vicuna_pass", "first_fold"] {
+    tab.click(css(".chooser"))
+    tab.click(css(".hillside-{name}"))
+  }
+
+  expect tab.is_visible(css(".ending")) and tab.is_focused(css(".chooser"))
+}
