@@ -15,6 +15,8 @@ It's a web page of HTML and SVG, written in Stet. Stet's pages are experimental,
 
 Choose one of your three pieces, turn or flip it, and click the map to lay it. With a finger or a pen, drag it into place and press "Lay it here". With a keyboard, tab to the map and use the arrows and Enter. A held arrow keeps moving the piece, but a held Enter or Space lays only one, and none if it went down on a button other than "Lay it here". The line under the map says what a piece would do before you lay it. Choose an animal above the map to tint the land as that animal knows it. Any move can be undone. Starting over can't, so it asks first.
 
+When Finish or the last Discard ends a game, the focus goes to the result, and Tab to its first button. Laying the last piece leaves the focus on the map, and opening a game that's already over doesn't take it to the result.
+
 Once a game is over, Shuffle deals its pieces in a new order, which Start over and Play again then keep. Only the deal as written promises three stars, so a shuffled hillside always offers Unshuffle, which starts it over with that deal. Both ask first, and keep the best score.
 
 ## The rules
@@ -140,6 +142,7 @@ The proofs stop at these.
 - That each settled alpaca is drawn on a tuft of its own, and that the line under the map names the herds that would be called in.
 - That no alpaca is seen crossing a crag or a barrier. Page tests skip animations, so test/motion.py watches where their feet are on each frame in Chromium, through games on all six near hillsides, and while carrying on in one. The far ones and "Show a way" use the same drawing, but aren't watched.
 - That a held key saves just what one press does. Enter and Space are held on the map, and on each button that makes a move or carries on.
+- Where the focus is once a game has ended, by each control that can end one.
 - Everything else that the page draws and says, and its pointer, touch and keyboard controls. The tests' browser has no pen, so a pen's events are written out by hand.
 
 ## What's checked as it runs

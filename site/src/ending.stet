@@ -11,8 +11,13 @@ table verdict(stars: Int) -> Str {
   else => "A mountain with room for everyone"
 }
 
+// A button that ends the game goes off the page, and would leave the focus on nothing.
+pub fn focus_if_over() {
+  if play.game.is_over() { Window.focus("result") }
+}
+
 pub view Ending() {
-  <section class="panel ending" aria-label="Result">
+  <section id="result" class="panel ending" aria-label="Result" tabindex="-1">
     <span class="rating"><Stars earned={play.stars}/></span>
     <h2>{verdict(play.stars)}</h2>
     if play.stars == 0 {

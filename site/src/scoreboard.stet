@@ -2,6 +2,7 @@
 import ./art/figures { Portrait }
 import ./art/stars { Stars }
 import ./art/tassels { Tassel, tassel_of }
+import ./ending
 import ./play
 import ./rules/score { HerdScore, WildScore }
 import ./words { capitalized }
@@ -15,7 +16,15 @@ pub view Scoreboard() {
     <div class="progress">
       <p class="goal muted">{next_goal()}</p>
       if play.stars > 0 and not play.game.is_over() {
-        <button class="small primary" on.click={play.make_move(:finish)}>"Finish"</button>
+        <button
+          class="small primary"
+          on.click={
+            play.make_move(:finish)
+            ending.focus_if_over()
+          }
+        >
+          "Finish"
+        </button>
       }
     </div>
     <ul>
