@@ -1,9 +1,9 @@
-import test_tabs { BrowserTab, css, open_blank_tab, open_tab, wait }
+import test_tabs { BrowserTab, css, open_tab, wait }
 import ./drawn { squares_patched }
 import ./rules/grid { square_at }
 import ./rules/helpers { played }
 import ./rules/near { Near }
-import ./steps { expect_flags_clear_of_openings, is_built_at, open_saved }
+import ./steps { expect_flags_clear_of_openings, is_built_at, open_saved, open_touch_screen }
 
 with test_tabs
 
@@ -89,14 +89,6 @@ test "the busiest hillside fits a phone" {
   tab = open_saved(played(:whole_mountain, ""))
   tab.resize(360, 740)
   expect not tab.overflows_horizontally(css("html"))
-}
-
-fn open_touch_screen(width: Int, height: Int) -> BrowserTab {
-  tab = open_blank_tab()
-  tab.add_touch_screen()
-  tab.resize(width, height)
-  tab.visit("/")
-  tab
 }
 
 test "the whole map fits a phone that's held sideways" {

@@ -1,5 +1,6 @@
-import test_tabs { css, open_tab }
-import ./steps { aim, hold, is_built_at, lay, in_picture }
+import test_tabs { BrowserTab, css, open_tab }
+import ./drawn { sections_drawn }
+import ./steps { aim, first_folds_save, hold, is_built_at, lay, in_picture, open_touch_screen }
 
 with test_tabs
 
@@ -105,4 +106,41 @@ test "only a mouse, or what touches the map, moves the piece, on a map of any si
   }
 
   expect aim_of(event) == if pointer.moves_the_piece { some(Aim { x, y }) } else { none }
+}
+
+fn touch(tab: BrowserTab, finger: Int, x: F64, y: F64) {
+  (across, down) = in_picture(x, y)
+  tab.finger_down(css("#map"), across, down, finger: finger)
+}
+
+fn slide(tab: BrowserTab, finger: Int, x: F64, y: F64) {
+  (across, down) = in_picture(x, y)
+  tab.finger_move(css("#map"), across, down, finger: finger)
+}
+
+fn pinch(tab: BrowserTab) {
+  touch(tab, 1, 5.0, 4.0)
+  touch(tab, 2, 6.5, 4.0)
+  slide(tab, 1, 3.0, 4.0)
+  slide(tab, 2, 8.5, 4.0)
+  for finger in 1..=2 { tab.finger_up(finger: finger) }
+}
+
+test "a pinch leaves the piece where it was aimed, and Lay it here lays it there" {
+  tab = open_touch_screen(390, 800)
+  touch(tab, 1, 2.0, 1.5)
+  tab.finger_up()
+  aimed = sections_drawn(tab, ".held")
+  pinch(tab)
+  expect aimed.size == 3 and sections_drawn(tab, ".held") == aimed
+  expect first_folds_save(tab) == (0, none)
+
+  tab.tap("Lay it here")
+  expect Set.of(sections_drawn(tab, ".built")) == Set.of(aimed)
+}
+
+test "a pinch before any aiming leaves no piece on the map" {
+  tab = open_touch_screen(390, 800)
+  pinch(tab)
+  expect tab.count(css("#map .section")) == 0 and first_folds_save(tab) == (0, none)
 }

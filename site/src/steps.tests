@@ -1,6 +1,6 @@
 // What the page tests have in common.
 import json
-import test_tabs { BoundingBox, BrowserTab, css, open_tab }
+import test_tabs { BoundingBox, BrowserTab, css, open_blank_tab, open_tab }
 import ./rules/far { FarNumber }
 import ./rules/game { Move }
 import ./rules/journal { Attempt, Journal }
@@ -8,6 +8,14 @@ import ./rules/journal { Attempt, Journal }
 pub fn open_saved(journal: Journal) -> BrowserTab {
   tab = open_tab("/")
   tab.store(:local, "walls-with-small-doors", json.encode(journal))
+  tab
+}
+
+pub fn open_touch_screen(width: Int, height: Int) -> BrowserTab {
+  tab = open_blank_tab()
+  tab.add_touch_screen()
+  tab.resize(width, height)
+  tab.visit("/")
   tab
 }
 
