@@ -1,5 +1,6 @@
 import test_tabs { BrowserTab, css, open_tab }
 import ./drawn { sections_drawn }
+import ./rules/helpers { section }
 import ./steps { aim, first_folds_save, hold, is_built_at, lay, in_picture, open_touch_screen }
 
 with test_tabs
@@ -143,4 +144,47 @@ test "a pinch before any aiming leaves no piece on the map" {
   tab = open_touch_screen(390, 800)
   pinch(tab)
   expect tab.count(css("#map .section")) == 0 and first_folds_save(tab) == (0, none)
+}
+
+type Spot = on_map | off_map
+
+// The fingers are numbered from 1, and each has a column of its own.
+fn land_finger(tab: BrowserTab, finger: Int, spot: Spot) {
+  match spot {
+    :on_map => touch(tab, finger, 3.0 * F64(finger), 4.0)
+    :off_map => tab.finger_down(css(".advice"), 100.0 * F64(finger), 20.0, finger: finger)
+  }
+}
+
+test "whatever two fingers do, the piece is as it was until both lift, and then one aims it" {
+  set_time_limit(120s)
+  was_aimed = each(false, true)
+  (first, second) = each<(Spot, Spot)>((:on_map, :on_map), (:on_map, :off_map), (:off_map, :on_map))
+  tab = open_touch_screen(390, 800)
+  for (does_spread, lifted, left) in [(false, 1, 2), (false, 2, 1), (true, 1, 2), (true, 2, 1)] {
+    tab.press_in(css("#map"), "escape")
+    if was_aimed { tab.press("up") }
+    before = sections_drawn(tab, ".held")
+    expect before.is_empty() != was_aimed
+
+    land_finger(tab, 1, first)
+    if first == :on_map { slide(tab, 1, 3.0, 5.5) }
+    land_finger(tab, 2, second)
+    expect sections_drawn(tab, ".held") == before
+
+    if does_spread { slide(tab, 2, 10.0, 1.0) }
+    tab.finger_up(finger: lifted)
+    slide(tab, left, 5.0, 2.0)
+    expect sections_drawn(tab, ".held") == before
+
+    land_finger(tab, lifted, :on_map)
+    for finger in [left, lifted] { tab.finger_up(finger: finger) }
+    expect sections_drawn(tab, ".held") == before and first_folds_save(tab) == (0, none)
+
+    touch(tab, 1, 7.0, 5.5)
+    slide(tab, 1, 2.0, 1.5)
+    tab.finger_up()
+    expect sections_drawn(tab, ".held")
+      == [section(1, 1, :north, :wall), section(2, 1, :north, :wall), section(2, 1, :east, :wall)]
+  }
 }
