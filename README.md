@@ -13,7 +13,7 @@ It's a web page of HTML and SVG, written in Stet. Stet's pages are experimental,
 
 ## Playing
 
-Choose one of your three pieces, turn or flip it, and click the map to lay it. With a finger or a pen, drag it into place and press "Lay it here". With a keyboard, tab to the map and use the arrows and Enter. A held arrow keeps moving the piece, but a held Enter or Space lays only one, and none if it went down on a button other than "Lay it here". The line under the map says what a piece would do before you lay it. Choose an animal above the map to tint the land as that animal knows it. Any move can be undone. Starting over can't, so it asks first.
+Choose one of your three pieces, turn or flip it, and click the map to lay it. With a finger or a pen, drag it into place and press "Lay it here". Two fingers zoom the page, and leave the piece as it was before the first of them landed, even if one is beside the map. With a keyboard, tab to the map and use the arrows and Enter. A held arrow keeps moving the piece, but a held Enter or Space lays only one, and none if it went down on a button other than "Lay it here". The line under the map says what a piece would do before you lay it. Choose an animal above the map to tint the land as that animal knows it. Any move can be undone. Starting over can't, so it asks first.
 
 When Finish or the last Discard ends a game, the focus goes to the result, and Tab to its first button. Laying the last piece leaves the focus on the map, and opening a game that's already over doesn't take it to the result.
 
@@ -73,6 +73,7 @@ Every hillside offers it at any time, under the hand or the result. It opens at 
 - Carrying on from a move gives exactly the game that making the way's moves up to it gives.
 - Carrying on changes no best score, and no other hillside, however its button is pressed.
 - One press of a key lays one piece at most, however long it's held.
+- A pinch neither moves nor lays a piece.
 
 ## What's proved
 
@@ -143,6 +144,7 @@ The proofs stop at these.
 - That no alpaca is seen crossing a crag or a barrier. Page tests skip animations, so test/motion.py watches where their feet are on each frame in Chromium, through games on all six near hillsides, and while carrying on in one. The far ones and "Show a way" use the same drawing, but aren't watched.
 - That a held key saves just what one press does. Enter and Space are held on the map, and on each button that makes a move or carries on.
 - Where the focus is once a game has ended, by each control that can end one.
+- That two fingers leave the piece alone, wherever they land and whichever lifts first. test/pinch.py also sees that the page zooms. Touch is only emulated.
 - Everything else that the page draws and says, and its pointer, touch and keyboard controls. The tests' browser has no pen, so a pen's events are written out by hand.
 
 ## What's checked as it runs

@@ -1,4 +1,5 @@
 // The map, and laying a piece on it with the pointer.
+import browser
 import ./art/geometry { margin, picture_height, picture_width, sky_height, square_size }
 import ./art/residents { Residents, ThirstBubble }
 import ./art/rooms { Doors, Rooms, Tracks }
@@ -12,6 +13,7 @@ import ./play
 pub view Board() {
   <div
     class="board"
+    on.mount={watch_for_pinches()}
     class.dusk={play.game.is_over()}
     class.through-lens={lenses.lens != :landscape}
   >
@@ -24,11 +26,11 @@ pub view Board() {
       tabindex="0"
       on.pointerdown={point(event)}
       on.pointermove={point(event)}
-      on.pointerleave={if not held.is_by_touch { held.withdraw() }}
+      on.pointerleave={if not held.is_by_touch and not event.touch { held.withdraw() }}
       // The second half of a double click would lay the next piece on top of this one.
       on.click={if not held.is_by_touch and event.click_count <= 1 { held.lay() }}
       on.keydown={keys.press_on_map(event)}
-      on.contextmenu.prevent={held.turn()}
+      on.contextmenu.prevent={if not is_part_of_pinch(event) { held.turn() }}
     >
       <Scene key={play.hillside}/>
     </svg>
@@ -49,7 +51,21 @@ view Scene() {
   for resident in held.thirsty { <ThirstBubble resident={resident}/> }
 }
 
+// Either finger of a pinch may land beside the map, so this hears them all, before the map does.
+// A finger is primary if no other was down when it landed.
+fn watch_for_pinches() {
+  window.on_pointerdown(
+    pointer => if pointer.pointer_type == "touch" {
+      if pointer.is_primary { held.begin_touch() } else { held.begin_pinch() }
+    },
+    capture: true,
+  )
+}
+
+fn is_part_of_pinch(event: PointerEvent) -> Bool { event.touch and held.is_pinch }
+
 fn point(event: PointerEvent) {
+  if is_part_of_pinch(event) { return }
   if aim_of(event) is some(aim) { held.aim_at(aim, event.touch or event.pen) }
 }
 

@@ -188,3 +188,12 @@ test "whatever two fingers do, the piece is as it was until both lift, and then 
       == [section(1, 1, :north, :wall), section(2, 1, :north, :wall), section(2, 1, :east, :wall)]
   }
 }
+
+test "a pinch doesn't bring back an aim from before the game changed" {
+  tab = open_touch_screen(390, 800)
+  tab.tap(css("#map"))
+  touch(tab, 1, 3.0, 4.0)
+  open_tab("/").click("Discard")
+  touch(tab, 2, 6.0, 4.0)
+  expect tab.is_visible("5 left") and tab.count(css(".held")) == 0
+}

@@ -14,6 +14,12 @@ var aim: Aim? = none
 // A finger can't hover and hides what's under it, so it only aims, and a button lays the piece.
 pub var is_by_touch = false
 
+// A pinch begins as one finger, which aims. This is how the piece was before that finger landed.
+var before_touch: (Pose, Aim?) = (Pose {}, none)
+
+// Whether the latest touch has had a second finger.
+pub var is_pinch = false
+
 // The hand shrinks toward the end of a game, and may lose the slot that was chosen.
 pub live slot = min(@chosen_slot, play.game.hand.size - 1)
 pub live piece: Piece? = play.game.hand.get(@slot)
@@ -73,6 +79,13 @@ pub fn flip() { @pose = @pose.flipped() }
 pub fn aim_at(target: Aim, by_touch: Bool) { (@aim, @is_by_touch) = (target, by_touch) }
 pub fn withdraw() { @aim = none }
 
+pub fn begin_touch() { (@before_touch, @is_pinch) = ((@pose, @aim), false) }
+
+pub fn begin_pinch() {
+  (@pose, @aim) = @before_touch
+  @is_pinch = true
+}
+
 // Moves the piece one square, or brings it onto the middle of the map.
 pub fn nudge(heading: Heading) {
   posed = @piece?.posed(@pose) else return
@@ -90,6 +103,7 @@ task hold_afresh {
   restart on play.game
 
   (@pose, @aim) = (Pose {}, none)
+  @before_touch = (@pose, @aim)
 }
 
 // A piece that's refused stays where it's aimed, and the advice under the map says why.

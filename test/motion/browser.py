@@ -52,6 +52,25 @@ class Tab:
         assert "exceptionDetails" not in reply, reply["result"].get("description")
         return reply["result"].get("value")
 
+    def resize(self, width, height, mobile=False):
+        size = {"width": width, "height": height, "deviceScaleFactor": 1, "mobile": mobile}
+        self.call("Emulation.setDeviceMetricsOverride", **size)
+        self.draw()
+
+    def draw(self):
+        """Waits until the page has drawn what it was last told."""
+        self.run("new Promise((done) => requestAnimationFrame(() => requestAnimationFrame(done)))")
+
+    def until(self, condition):
+        while not self.run(f"!!({condition})"):
+            self.draw()
+
+    def click(self, selector):
+        element = f"document.querySelector({selector!r})"
+        self.until(element)
+        self.run(f"{element}.click()")
+        self.draw()
+
 
 @contextlib.contextmanager
 def open_site(chromium, folder):
