@@ -1,5 +1,5 @@
 #!/usr/bin/env python3
-"""With forced colors, light or dark, the words can be read and what's chosen can be told.
+"""With forced colors, light or dark, all the words can be read and what's chosen can be told.
 
 A page test can't force colors, so this looks at the built site's pixels.
 """
@@ -17,22 +17,46 @@ LEAST_CONTRAST = 4.5  # This is what WCAG asks of text.
 
 
 def faults_in(tab, name):
+    """Looks at all the words on a screen, of which this name has to be one."""
+    tab.until(f"front().innerText.includes({name!r})")
+    tab.until("document.getAnimations().every((it) => it.playState != 'running')")
     picture = tab.call("Page.captureScreenshot")["data"]
-    contrast = dict(tab.run(f"contrasts('{picture}', '[aria-pressed=true]')"))[name]
-    return [f"{name!r} has a contrast of {contrast:.1f}"] if contrast < LEAST_CONTRAST else []
+    found = tab.run(f"contrasts('{picture}')")
+    assert name in dict(found), (name, found)
+    for words, contrast in found:
+        if contrast < LEAST_CONTRAST:
+            yield f"{words!r} has a contrast of {contrast:.1f}"
+
+    for words in tab.run("unmarkedChoices()"):
+        yield f"{words!r} is chosen, and looks like its neighbors"
 
 
 def faults_on_a_tour(tab):
     yield from faults_in(tab, "Stone wall")
-    tab.click(".chooser")
-    yield from faults_in(tab, "1. First Fold")
+    for opener, name in [
+        (".chooser", "1. First Fold"),
+        (".masthead button:last-child", "How to play"),
+        (".offer button", "Next"),
+    ]:
+        tab.click(opener)
+        yield from faults_in(tab, name)
+        tab.click("dialog header button")
 
+    tab.click(".chooser")
     tab.run("document.querySelector('.far input').focus()")
     tab.call("Input.insertText", text="117")
     tab.click(".far .primary")
     tab.click(".tools button:last-child")
     tab.click(".chooser")
     yield from faults_in(tab, "Far Hillside 117")
+
+    tab.click("dialog header button")
+    tab.click("[role=tab]:last-child")
+    while tab.run("!!document.querySelector('.hand')"):
+        tab.click(".tools button:last-child")
+    yield from faults_in(tab, "Play again")
+    tab.click(".again button")
+    yield from faults_in(tab, "Take it down")
 
 
 def main():

@@ -20,8 +20,9 @@ function contrastIn(pen, box) {
   return (lightest + 0.05) / (darkest + 0.05);
 }
 
-// Each piece of text inside whatever matches the selector, with its contrast.
-async function contrasts(png, selector) {
+// Each piece of text, with its contrast. A disabled control is meant to be faint, and a drawing
+// keeps its own colors.
+async function contrasts(png) {
   const bytes = Uint8Array.from(atob(png), (character) => character.charCodeAt(0));
   const picture = await createImageBitmap(new Blob([bytes]));
   const pen = new OffscreenCanvas(picture.width, picture.height).getContext("2d");
@@ -30,7 +31,7 @@ async function contrasts(png, selector) {
   const found = [];
   const texts = document.createTreeWalker(front(), NodeFilter.SHOW_TEXT);
   for (let text; (text = texts.nextNode()); ) {
-    if (!/\w/.test(text.data) || !text.parentElement.closest(selector)) continue;
+    if (!/\w/.test(text.data) || text.parentElement.closest(":disabled, svg, .sr-only")) continue;
     const range = new Range();
     range.selectNode(text);
     const [line] = range.getClientRects();
@@ -38,4 +39,16 @@ async function contrasts(png, selector) {
   }
 
   return found;
+}
+
+function looks(element) {
+  const { backgroundColor, borderTopColor, borderTopWidth } = getComputedStyle(element);
+  return `${backgroundColor} ${borderTopColor} ${borderTopWidth}`;
+}
+
+// The chosen controls that have the same fill and frame as one that isn't.
+function unmarkedChoices() {
+  const all = (state) => [...front().querySelectorAll(`[aria-pressed=${state}], [aria-selected=${state}]`)];
+  const unchosen = new Set(all(false).map(looks));
+  return all(true).filter((chosen) => unchosen.has(looks(chosen))).map((chosen) => chosen.textContent);
 }
