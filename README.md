@@ -19,6 +19,8 @@ When Finish or the last Discard ends a game, the focus goes to the result, and T
 
 Once a game is over, Shuffle deals its pieces in a new order, which Start over and Play again then keep. Only the deal as written promises three stars, so a shuffled hillside always offers Unshuffle, which starts it over with that deal. Both ask first, and keep the best score.
 
+With forced colors, as in a high-contrast theme, the held piece, the chosen lens and the open hillside have the same colors as their neighbors, and a thick frame.
+
 ## The rules
 
 1. **Each species' range comes from exactly the openings it can use.** A stone wall stops everyone. A ditch lets vicuñas and foxes through, a low gap viscachas and foxes, a creep hole viscachas, a stile herders, and a gate alpacas and herders. Nobody crosses a crag, everyone can wade, and routes stay on the map.
@@ -145,6 +147,7 @@ The proofs stop at these.
 - That a held key saves just what one press does. Enter and Space are held on the map, and on each button that makes a move or carries on.
 - Where the focus is once a game has ended, by each control that can end one.
 - That two fingers leave the piece alone, wherever they land and whichever lifts first. test/pinch.py also sees that the page zooms. Touch is only emulated.
+- That the words can be read in forced colors, and that what's chosen is marked. test/contrast.py measures the page, the result and each dialog, in Chromium's emulation of a light theme and a dark one.
 - Everything else that the page draws and says, and its pointer, touch and keyboard controls. The tests' browser has no pen, so a pen's events are written out by hand.
 
 ## What's checked as it runs

@@ -40,3 +40,25 @@ dialog { background: var(--paper) }
 .wide-dialog { width: min(52rem, 100vw - 1rem); max-width: none }
 .wide-dialog header { display: flex; align-items: center; justify-content: space-between; margin: 0 }
 .wide-dialog h2 { font-size: 1.6rem }
+
+/* Stet's look lets what's chosen out of forced colors, where the theme's text would meet our fills.
+   Here it takes the theme's colors, as its neighbors do, and is marked by a thick frame. */
+@media (forced-colors: active) {
+  [aria-pressed="true"], [aria-selected="true"] {
+    position: relative;
+    forced-color-adjust: auto;
+    border-color: Highlight !important;
+    color: ButtonText;
+  }
+
+  :is([aria-pressed="true"], [aria-selected="true"])::after {
+    content: "";
+    position: absolute;
+    inset: -2px;
+    border: 5px solid Highlight;
+    border-radius: inherit;
+  }
+
+  /* A lens has no room between its name and its edge. */
+  [role="tab"][aria-selected="true"]::after { inset: -4px }
+}
