@@ -3,7 +3,9 @@ import ./drawn { squares_patched }
 import ./rules/grid { square_at }
 import ./rules/helpers { played }
 import ./rules/near { Near }
-import ./steps { expect_flags_clear_of_openings, is_built_at, open_saved, open_touch_screen }
+import ./steps {
+  aim, expect_flags_clear_of_openings, hold, is_built_at, lay, open_saved, open_touch_screen,
+}
 
 with test_tabs
 
@@ -106,6 +108,42 @@ test "the map never fills a touch screen, and is still large enough to aim on" {
       expect map.height + finger <= F64(height) and map.x + map.width <= F64(width)
       expect map.width >= 300.0
     }
+  }
+}
+
+const needed_to_aim = "#map, .advice, .slot, .tools button"
+
+fn expect_all_in_sight(tab: BrowserTab, width: Int, height: Int) {
+  boxes = tab.bounding_boxes(css(needed_to_aim))
+  expect boxes.size == 8 and not tab.overflows_horizontally(css("html"))
+  for i, box in boxes {
+    expect box.x >= 0.0 and box.x + box.width <= F64(width)
+    expect box.y >= 0.0 and box.y + box.height <= F64(height)
+    expect not boxes[..i].any(other => other.overlaps(box))
+  }
+}
+
+test "a short window shows the map, its line and the hand together, even as it warns of water" {
+  set_time_limit(120s)
+  (hillside, x, y) = each((Near.first_fold, 8.5, 4.5), (Near.whole_mountain, 4.5, 6.0))
+  tab = open_saved(played(hillside, ""))
+  if hillside == :first_fold {
+    lay(tab, 8.0, 4.5)
+    hold(tab, 1, turns: 2)
+  }
+
+  for (width, height) in [(800, 500), (853, 533), (896, 560), (896, 750), (1280, 560)] {
+    tab.resize(width, height)
+    tab.hover(css("h1"))
+    top = tab.bounding_boxes(css(needed_to_aim)).map(box => box.y).min() else panic("they show")
+    tab.scroll_by(css("h1"), 0.0, top.floor())
+    expect_all_in_sight(tab, width, height)
+
+    map = tab.bounding_box(css("#map"))
+    aim(tab, x, y)
+    expect tab.has_text(css(".advice"), "no route to water")
+    expect tab.bounding_box(css("#map")) == map
+    expect_all_in_sight(tab, width, height)
   }
 }
 
