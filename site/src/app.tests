@@ -125,7 +125,7 @@ fn expect_all_in_sight(tab: BrowserTab, width: Int, height: Int) {
 
 test "a short window shows the map, its line and the hand together, even as it warns of water" {
   set_time_limit(120s)
-  (hillside, x, y) = each((Near.first_fold, 8.5, 4.5), (Near.whole_mountain, 4.5, 6.0))
+  (hillside, x, y) = each((Near.first_fold, 8.5, 4.5), (Near.whole_mountain, 5.0, 6.5))
   tab = open_saved(played(hillside, ""))
   if hillside == :first_fold {
     lay(tab, 8.0, 4.5)
@@ -144,6 +144,18 @@ test "a short window shows the map, its line and the hand together, even as it w
     expect tab.has_text(css(".advice"), "no route to water")
     expect tab.bounding_box(css("#map")) == map
     expect_all_in_sight(tab, width, height)
+  }
+}
+
+test "the layout for short windows leaves a desk's and a phone's alone" {
+  desk = open_tab("/")
+  (map, hand) = (desk.bounding_box(css("#map")), desk.bounding_box(css(".hand")))
+  expect map.width.round() == 808.0 and hand.width == 352.0 and hand.y < map.y
+
+  phone = open_touch_screen(390, 800)
+  for (width, height) in [(390, 800), (844, 390)] {
+    phone.resize(width, height)
+    expect phone.bounding_box(css(".hand")).y > phone.bounding_box(css(".advice")).y
   }
 }
 

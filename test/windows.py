@@ -1,0 +1,74 @@
+#!/usr/bin/env python3
+"""With a mouse, any window from 800 by 500 shows the map, its line and the hand together, and the
+map stays still whatever the line says.
+
+No short game gives the longest line, so this writes it into the built site, as a page test can't.
+"""
+import os
+import pathlib
+import signal
+import sys
+
+HERE = pathlib.Path(__file__).parent
+sys.dont_write_bytecode = True
+sys.path.insert(0, str(HERE / "motion"))
+from browser import find_chromium, open_site
+
+# These include both sides of each size at which the layout changes.
+WIDTHS = [800, 853, 896, 897, 960, 1024, 1087, 1088, 1200, 1280, 1920]
+HEIGHTS = [500, 533, 560, 608, 609, 640, 700, 750, 800, 830, 1080]
+
+# Each is tried bare, and at this move of its way, by which herds have settled.
+HILLSIDES = {"first_fold": 5, "vicuna_pass": 9, "dry_season": 16, "whole_mountain": 19}
+
+
+def longest_line(tab):
+    """Every sentence that site/src/advice.stet could say of one piece, as the game stands."""
+    count = lambda selector: tab.run(f"document.querySelectorAll({selector!r}).length")
+    names = ["Red", "Blue", "Purple", "Orange"][:count("#map .herd")]
+    return " ".join([
+        *(f"{name} herd would be called in first." for name in names[:count("#map .herd.settled")]),
+        *(f"{name} herd would have too little grass." for name in names),
+        "The vicuñas would be parted. The viscachas would be parted. You'd lose 300 points.",
+    ])
+
+
+def faults_in_each_window(tab):
+    lines = ["Red herd would settle.", longest_line(tab)]
+    for width in WIDTHS:
+        for height in HEIGHTS:
+            tab.resize(width, height)
+            if fault := tab.run(f"faultWith({lines})"):
+                yield f"at {width} by {height}, {fault}"
+
+
+def carry_on(tab, move):
+    tab.click(".offer button")
+    for _ in range(move):
+        tab.click(".stepper .primary")
+    tab.click(".carry-on")
+    tab.until("!document.querySelector('dialog, .leaving, .arriving')")
+
+
+def main():
+    chromium = find_chromium()
+    if not chromium:
+        return pathlib.Path(os.environ["SKIP_FILE"]).write_text("There's no Chromium.")
+
+    signal.signal(signal.SIGALRM, lambda *_: sys.exit("The page stopped answering."))
+    signal.alarm(300)
+    faults = []
+    with open_site(chromium, os.environ["SITE"]) as tab:
+        tab.run((HERE / "windows" / "measurer.js").read_text() + "null")
+        for hillside, move in HILLSIDES.items():
+            tab.click(".chooser")
+            tab.click(f".hillside-{hillside}")
+            faults += [f"On {hillside} {fault}." for fault in faults_in_each_window(tab)]
+            carry_on(tab, move)
+            faults += [f"Late on {hillside} {fault}." for fault in faults_in_each_window(tab)]
+
+    if faults:
+        sys.exit("\n".join(faults))
+
+
+main()
