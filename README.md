@@ -19,6 +19,8 @@ When Finish or the last Discard ends a game, the focus goes to the result, and T
 
 Once a game is over, Shuffle deals its pieces in a new order, which Start over and Play again then keep. Only the deal as written promises three stars, so a shuffled hillside always offers Unshuffle, which starts it over with that deal. Both ask first, and keep the best score.
 
+With a mouse, in any window of at least 800 by 500, the whole map, the line under it, the three pieces, Turn, Flip and Discard are in sight together, if need be after scrolling once. The map doesn't move or change size as that line changes.
+
 With forced colors, as in a high-contrast theme, the held piece, the chosen lens and the open hillside have the same colors as their neighbors, and a thick frame.
 
 ## The rules
@@ -148,6 +150,7 @@ The proofs stop at these.
 - Where the focus is once a game has ended, by each control that can end one.
 - That two fingers leave the piece alone, wherever they land and whichever lifts first. test/pinch.py also sees that the page zooms. Touch is only emulated.
 - That the words can be read in forced colors, and that what's chosen is marked. test/contrast.py measures the page, the result and each dialog, in Chromium's emulation of a light theme and a dark one.
+- That the map, its line and the hand fit a window together, and that the map stays still. test/windows.py tries 121 sizes on four near hillsides, with the longest line that each game could show. That's at the browser's usual text size.
 - Everything else that the page draws and says, and its pointer, touch and keyboard controls. The tests' browser has no pen, so a pen's events are written out by hand.
 
 ## What's checked as it runs

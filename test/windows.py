@@ -23,11 +23,12 @@ HILLSIDES = {"first_fold": 5, "vicuna_pass": 9, "dry_season": 16, "whole_mountai
 
 
 def longest_line(tab):
-    """Every sentence that site/src/advice.stet could say of one piece, as the game stands."""
+    """Every sentence that site/src/advice.stet could say of one piece, before or after settling."""
     count = lambda selector: tab.run(f"document.querySelectorAll({selector!r}).length")
     names = ["Red", "Blue", "Purple", "Orange"][:count("#map .herd")]
+    called_in = names if count("#map .herd.settled") else []
     return " ".join([
-        *(f"{name} herd would be called in first." for name in names[:count("#map .herd.settled")]),
+        *(f"{name} herd would be called in first." for name in called_in),
         *(f"{name} herd would have too little grass." for name in names),
         "The vicuñas would be parted. The viscachas would be parted. You'd lose 300 points.",
     ])

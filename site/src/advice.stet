@@ -34,7 +34,13 @@ live remark = if not held.thirsty.is_empty() {
 }
 
 pub view Advice() {
-  <p class="advice tone-{@remark.tone.name}" role="status">{@remark.text}</p>
+  <p
+    class="advice tone-{@remark.tone.name}"
+    role="status"
+    style.--letters={@remark.text.char_count()}
+  >
+    {@remark.text}
+  </p>
 }
 
 fn lens_caption(species: Species) -> Text {

@@ -172,3 +172,10 @@ test "the line under a far hillside tells who lives there" {
   )
   expect open_saved(far_journal(number)).texts(css(".advice")) == [line]
 }
+
+// test/windows.py sets this itself, when it writes a line into the page.
+test "the line tells its styles how long it is" {
+  tab = open_saved(played(:whole_mountain, ""))
+  expect tab.texts(css(".advice"))[0].char_count() == 76
+  expect tab.attribute(css(".advice"), "style")?.replace(" ", "") == "--letters:76;"
+}

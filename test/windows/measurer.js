@@ -9,9 +9,14 @@ const overlaps = (a, b) => a.left < b.right && b.left < a.right && a.top < b.bot
 function withEach(lines, measure) {
   const advice = document.querySelector(".advice");
   const text = document.createTreeWalker(advice, NodeFilter.SHOW_TEXT).nextNode();
+  const say = (line) => {
+    text.data = line;
+    advice.style.setProperty("--letters", line.length);
+  };
+
   const own = text.data;
-  const measured = [own, ...lines].map((line) => ((text.data = line), measure()));
-  text.data = own;
+  const measured = [own, ...lines].map((line) => (say(line), measure()));
+  say(own);
   return measured;
 }
 
