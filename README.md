@@ -64,6 +64,7 @@ Every hillside offers it at any time, under the hand or the result. It opens at 
 - A save that can't be read isn't salvaged. Every hillside starts afresh, and a notice says so until the page next saves.
 - A game stops just before the first saved move that the rules refuse, and its hillside says so. The next move, Undo or fresh start there acts on the game as shown, and drops the rest for good. If no move is left to undo, Undo and its key do nothing, but Start over is still offered. Other hillsides and all best scores are untouched.
 - A tab that has been open since before there were far hillsides still reads the save, and keeps their games. It shows the last near hillside that was open.
+- If a move can't be saved, as when the browser's storage is full, play goes on and a notice says so. That notice may cover part of the page, since it can be dismissed.
 - A browser that's killed may lose its last minute of moves.
 
 ## What must always hold
@@ -172,5 +173,5 @@ A game is saved as its moves, so changing a hillside's map or deal changes the g
 The page uses Stet's look, icons, dialog, tabs, tooltips, shortcuts, list keys and data table. The list of far hillsides isn't a data table, since it's buttons in one fixed order, like the near ones. The page leaves three other parts that might have fitted:
 
 - extra/undo, since undoing is just dropping the last saved move, which also works after a reload.
-- widgets/toasts, since a warning has to show before a piece is laid, and go as soon as it's moved. A notice about a save has to stay for just as long as it's true, and cover nothing.
+- widgets/toasts, since a warning has to show before a piece is laid, and go as soon as it's moved. A notice about a save that's unreadable or cut short has to stay for just as long as it's true, and cover nothing.
 - extra/zoomable, since dragging and the arrow keys already move the piece, and the whole map fits a phone.
