@@ -68,6 +68,22 @@ test "the forecast warns of a wall across the pass" {
   expect tab.count(css(".tone-bad")) == 1
 }
 
+test "the forecast names both wild species that a piece would part, and laying it parts them" {
+  tab = open_saved(played(:viscacha_rocks, "- 2,1,0"))
+  tab.click("Wall and stile")
+  tab.click("Turn")
+  aim(tab, 3.0, 3.0)
+  expect tab.texts(css(".advice"))
+    == ["The vicuñas would be parted. The viscachas would be parted. You'd lose 70 points."]
+
+  lay(tab, 3.0, 3.0)
+  expect tab.texts(css(".total")) == ["30 points"]
+  for (row, points) in [(".wild-vicuna", "20"), (".wild-viscacha", "10")] {
+    expect tab.texts(css("{row} .reason")) == ["Parted: the smaller range is 20 squares"]
+    expect tab.texts(css("{row} .points")) == [points]
+  }
+}
+
 test "the forecast names the herd that would settle, and only that herd then does" {
   tab = open_saved(played(:fox_country, "7,2,1 - 7,3,1 6,1,0,f - 8,1,2,f - - - - 7,3,3,f"))
   hold(tab, 1, turns: 2)

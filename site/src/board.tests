@@ -1,6 +1,7 @@
+import json
 import test_tabs { BrowserTab, css, open_tab }
 import ./drawn { sections_drawn }
-import ./rules/helpers { section }
+import ./rules/helpers { played, section }
 import ./steps { aim, first_folds_save, hold, is_built_at, lay, in_picture, open_touch_screen }
 
 with test_tabs
@@ -117,6 +118,37 @@ fn touch(tab: BrowserTab, finger: Int, x: F64, y: F64) {
 fn slide(tab: BrowserTab, finger: Int, x: F64, y: F64) {
   (across, down) = in_picture(x, y)
   tab.finger_move(css("#map"), across, down, finger: finger)
+}
+
+test "Lay it here is disabled while a finger has the piece where it would be refused" {
+  tab = open_touch_screen(390, 800)
+  tab.store(:local, "walls-with-small-doors", json.encode(played(:first_fold, "7,4,0")))
+  for _ in 0..2 { tab.tap("Turn") }
+  touch(tab, 1, 8.5, 4.5)
+  tab.finger_up()
+  expect tab.texts(css(".advice"))
+    == ["Not here: that would leave the herder with no route to water."]
+  expect tab.is_disabled("Lay it here")
+
+  touch(tab, 1, 2.5, 4.5)
+  tab.finger_up()
+  expect tab.is_enabled("Lay it here") and tab.is_visible("5 left")
+}
+
+test "laying the last piece on a phone gives the map the focus, and doesn't scroll to it" {
+  tab = open_touch_screen(390, 800)
+  journal = played(:first_fold, "4,2,0 4,4,2,f 4,2,1,f 5,3,2,f -")
+  tab.store(:local, "walls-with-small-doors", json.encode(journal))
+  touch(tab, 1, 2.5, 5.5)
+  tab.finger_up()
+  top = tab.bounding_box(css("h1")).y
+  tab.scroll_by(css("h1"), 0.0, 200.0)
+  expect tab.bounding_box(css("h1")).y == top - 200.0
+
+  tab.tap("Lay it here")
+  expect tab.is_visible(css(".ending")) and tab.texts(css(".total")) == ["114 points"]
+  expect tab.texts(css(".goal")) == ["That's all three stars."]
+  expect tab.is_focused(css("#map")) and tab.bounding_box(css("h1")).y == top - 200.0
 }
 
 fn pinch(tab: BrowserTab) {

@@ -193,3 +193,19 @@ test "a result doesn't take the focus unless this tab has just ended its game" {
 
   expect tab.is_visible(css(".ending")) and tab.is_focused(css(".chooser"))
 }
+
+test "two stars have their own verdict, and the line says that the day is done until an Undo" {
+  tab = open_saved(played(:first_fold, "4,2,0 4,4,2,f 4,2,1,f 5,3,2,f 6,4,1"))
+  tab.click("Finish")
+  expect tab.count(css(".ending .star.earned")) == 2
+  expect tab.texts(css(".ending h2")) == ["Good walls, good neighbors"]
+  expect tab.is_visible("You scored 110, and your best here is 114.")
+  expect tab.texts(css(".advice")) == [
+    "The day's work is done. Choose an animal above the map to see the rooms that you made for it.",
+  ]
+
+  tab.click("Undo")
+  expect tab.texts(css(".advice")) == [
+    "Lay your pieces on the map to ring the five alpacas, with a pool and five tufts of grass inside. Leave a stile for the herder, and a ditch for the vicuñas to leap.",
+  ]
+}

@@ -1,8 +1,27 @@
 import test_tabs { css, open_tab, role, wait }
 import ./rules/helpers { played }
-import ./steps { open_saved }
+import ./steps { hold, open_saved }
 
 with test_tabs
+
+test "a piece with two kinds of opening has a line for each" {
+  tab = open_saved(played(:fox_country, ""))
+  for _ in 0..3 { tab.click("Discard") }
+  expect tab.texts(css(".slot[aria-pressed=true]")) == ["Ditch and low gap"]
+  expect tab.texts(css(".piece-note p"))
+    == ["A ditch lets vicuñas and foxes through.", "A low gap lets viscachas and foxes through."]
+}
+
+test "when the hand loses the slot that was chosen, its last piece is held" {
+  tab = open_tab("/")
+  for _ in 0..3 { tab.click("Discard") }
+  hold(tab, 3)
+  tab.click("Discard")
+  expect tab.texts(css(".slot")) == ["Stone wall", "Wall and stile"]
+  expect tab.texts(css(".slot[aria-pressed=true]")) == ["Wall and stile"]
+  tab.press("n")
+  expect tab.texts(css(".slot[aria-pressed=true]")) == ["Stone wall"]
+}
 
 test "the keyboard finds out the name of a piece to come, as the mouse does" {
   tab = open_tab("/")
@@ -31,6 +50,15 @@ test "the arrows name every piece to come, even those that didn't fit on the lin
     "Ditch", "Wall and creep hole", "Ditch and low gap", "Wall and gate", "Stone wall",
     "Wall and stile", "Ditch", "Creep hole", "Ditch",
   ]
+}
+
+test "the arrows go both ways along the pieces to come, and stop at each end" {
+  tab = open_tab("/")
+  tab.press_in("Discard", "tab")
+  for (key, place) in [("left", 1), ("right", 2), ("right", 3), ("right", 3), ("left", 2)] {
+    tab.press(key)
+    expect tab.is_focused(css(".pile li:nth-child({place})"))
+  }
 }
 
 test "a piece keeps its turn while it's held, and the next is picked up as it's shown" {

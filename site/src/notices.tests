@@ -64,6 +64,20 @@ test "the notice stays if the new game couldn't be saved" {
   expect notices(tab) == [unreadable]
 }
 
+test "play goes on while the storage is full, and the next save has the move that was missed" {
+  not_saved = "Your changes couldn't be saved on this device."
+  tab = open_tab("/")
+  tab.set_storage_full(true)
+  tab.click("Discard")
+  expect tab.is_visible("5 left") and tab.is_visible(not_saved)
+
+  tab.set_storage_full(false)
+  tab.click("Discard")
+  expect not tab.is_visible(not_saved)
+  tab.reload()
+  expect tab.is_visible("4 left")
+}
+
 // First Fold has these moves, and a best score of 114.
 fn open_with_moves(moves: List<Move>) -> BrowserTab {
   var journal = Journal {}
