@@ -1,8 +1,8 @@
 // The far hillsides. Each is made from its number, answer first: pens are chosen on drawn ground,
 // and the fences round them are cut up to be the deal.
 //
-// Saved games depend on every draw here and in far/, and on their order. far.tests notices if any
-// hillside changes.
+// Saved games depend on every draw here and in far/, on their order, and on the order in which
+// grid.stet lists the squares that they draw from. far.tests notices if any hillside changes.
 import random { Rng }
 import unicode
 import ./far/chance { from_to, one_of }

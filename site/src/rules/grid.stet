@@ -36,6 +36,9 @@ pub fn square_at(column: Int, row: Int) -> Square {
   row * columns + column
 }
 
+// Row by row. The far hillsides draw from this list, so its order has to stay.
+pub fn all_squares() -> List<Square> { List.filled_by(square_count, i => Square(i)) }
+
 pub fn column_of(square: Square) -> Int { square % columns }
 pub fn row_of(square: Square) -> Int { square / columns }
 
@@ -58,6 +61,17 @@ pub fn neighbor(square: Square, heading: Heading) -> Square? {
     :west if column_of(square) > 0 => square - 1
     else => none
   }
+}
+
+// Clockwise from the north. The far hillsides depend on this order too.
+pub fn neighbors_of(square: Square) -> List<Square> {
+  Heading.all.filter_map(heading => neighbor(square, heading))
+}
+
+// The squares beside a patch. Each is listed once for every side that it shares with the patch, so
+// a patch that grows by drawing from them tends to fill its notches.
+pub fn fringe_of(patch: [Square]) -> List<Square> {
+  patch.flat_map(neighbors_of).filter(square => not patch.has(square))
 }
 
 pub fn edge_beside(square: Square, heading: Heading) -> Edge {

@@ -1,6 +1,8 @@
 // The ground, what has been built on it, and what it means for a creature to get somewhere.
 import ./creatures { Barrier, Species, can_pass }
-import ./grid { Edge, Heading, Square, edge_beside, edge_count, neighbor, square_count }
+import ./grid {
+  Edge, Heading, Square, all_squares, edge_beside, edge_count, neighbor, square_count,
+}
 
 // One tuft of grass feeds one alpaca.
 pub table Ground | symbol: Char | tufts: u8 {
@@ -50,7 +52,7 @@ pub fn Land.step(self, species: Species, from: Square, heading: Heading) -> Squa
 }
 
 pub fn Land.squares_of(self, ground: Ground) -> List<Square> {
-  List.filled_by(square_count, i => Square(i)).filter(square => @ground[square] == ground)
+  all_squares().filter(square => @ground[square] == ground)
 }
 
 pub fn Land.sections(self) -> List<Section> {

@@ -1,8 +1,8 @@
 // A far hillside's ground: crags in outcrops, a few pools, and grass that spreads in patches.
 import random { Rng }
-import ../grid { Square, square_count, squares_apart }
+import ../grid { Square, fringe_of, neighbors_of, square_count, squares_apart }
 import ../land { Ground, Land }
-import ./chance { any_square, fringe_of, from_to, neighbors_of, one_in, one_of }
+import ./chance { any_square, from_to, one_in, one_of }
 
 // There's a pool for each herd, and then one for everyone else.
 pub data Watered { land: Land, pools: List<Square> }

@@ -2,11 +2,11 @@
 // first, and each herd is as large as its pen can feed.
 import random { Rng }
 import ../creatures { Species }
-import ../grid { Square, squares_apart }
+import ../grid { Square, all_squares, fringe_of, squares_apart }
 import ../highland { Highland, Resident }
 import ../land { Land }
 import ../range { Range, range_of }
-import ./chance { all_squares, any_square, fringe_of, from_to, one_of }
+import ./chance { any_square, from_to, one_of }
 import ./ground { draw_ground }
 
 pub data Pen { squares: List<Square>, herd: Resident }
@@ -41,7 +41,7 @@ pub fn draw_holding(edit dice: Rng, herds: Int) -> Holding? {
   for square in cut_off { land.ground[square] = :crag }
 
   var residents = pens.map(pen => pen.herd)
-  for species in neighbors_for(edit dice, herds) {
+  for species in draw_other_species(edit dice, herds) {
     home = try draw_home(edit dice, land, open, residents)
     residents.push(Resident { species, home, count: if species == :vicuna { 2 } else { 1 } })
   }
@@ -76,8 +76,8 @@ fn draw_pen(edit dice: Rng, land: Land, pool: Square, others: [Pen]) -> Pen? {
   Pen { squares, herd: Resident { species: :alpaca, home: fold, count: u8(alpacas) } }
 }
 
-// An entry for each herder, fox and wild family.
-fn neighbors_for(edit dice: Rng, herds: Int) -> List<Species> {
+// Who lives here besides the herds, with an entry for each herder, fox and wild family.
+fn draw_other_species(edit dice: Rng, herds: Int) -> List<Species> {
   var wanted: List<Species> = [:herder]
   wanted += List.filled(from_to(edit dice, 1, 2), Species.vicuna)
   if herds >= 2 {
