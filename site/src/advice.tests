@@ -2,7 +2,7 @@ import test_tabs { css, open_tab }
 import ./drawn { attributes }
 import ./rules/creatures { Barrier }
 import ./rules/far { FarNumber }
-import ./rules/helpers { played, ring, section }
+import ./rules/helpers { game_in, played, ring, section, snug_pen }
 import ./rules/land { Section }
 import ./steps { aim, build_most_of_a_pen, far_journal, hold, lay, open_saved }
 
@@ -105,8 +105,6 @@ test "the forecast warns of a gate that would let a herd out" {
   expect tab.texts(css(".advice")) == ["Red herd would get loose."]
 }
 
-const snug_pen = "4,2,0 4,4,2,f 4,2,1,f 5,3,2,f"
-
 test "a wall that shuts grazing alpacas off from their fold is announced, and accepted" {
   tab = open_saved(played(:first_fold, snug_pen))
   story = tab.texts(css(".advice"))
@@ -137,7 +135,7 @@ test "a herd can be called in for a piece that gains points" {
 // With both ends of Vicuña Pass walled, two herds share 13 tufts. The red one grazes (5, 1), (6,
 // 1), (4, 2) and (5, 2), and the blue one (6, 3), (7, 3), (5, 4) and (6, 4).
 fn preview_in_the_pass(sections: [Section]) -> Remark? {
-  pass = played(:vicuna_pass, "4,2,1 - - - - - - 8,2,1").game().highland
+  pass = game_in(played(:vicuna_pass, "4,2,1 - - - - - - 8,2,1")).highland
   preview(pass.land, score_of(pass), pass.with_sections(sections))
 }
 

@@ -1,7 +1,7 @@
 import test_tabs { BrowserTab, css, open_tab, wait }
 import ./drawn { squares_patched }
 import ./rules/grid { square_at }
-import ./rules/helpers { played }
+import ./rules/helpers { played, snug_pen }
 import ./rules/near { Near }
 import ./steps {
   aim, expect_flags_clear_of_openings, hold, is_built_at, lay, open_saved, open_touch_screen,
@@ -37,7 +37,7 @@ test "everyone on the hillside is drawn" {
 }
 
 test "a herd that has moved is drawn just once, however quickly it was sent back and forth" {
-  tab = open_saved(played(:first_fold, "4,2,0 4,4,2,f 4,2,1,f 5,3,2,f"))
+  tab = open_saved(played(:first_fold, snug_pen))
   wait(each(0s, 300ms, 1s))
   tab.click("Undo")
   wait(1s)
@@ -160,7 +160,7 @@ test "the layout for short windows leaves a desk's and a phone's alone" {
 }
 
 test "whatever has a tooltip can take the keyboard's focus" {
-  tab = open_saved(played(:first_fold, each("", "4,2,0 4,4,2,f 4,2,1,f 5,3,2,f", "- - - - - -")))
+  tab = open_saved(played(:first_fold, each("", snug_pen, "- - - - - -")))
   if each(none, some("First Fold"), some("How to play")) is some(dialog) { tab.click(dialog) }
   expect tab.count(css("button[data-tip]")) > 0
   expect tab.count(css("[data-tip]:not(button):not([tabindex])")) == 0

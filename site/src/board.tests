@@ -1,7 +1,7 @@
 import json
 import test_tabs { BrowserTab, css, open_tab }
 import ./drawn { sections_drawn }
-import ./rules/helpers { played, section }
+import ./rules/helpers { played, section, snug_pen }
 import ./steps { aim, first_folds_save, hold, is_built_at, lay, in_picture, open_touch_screen }
 
 with test_tabs
@@ -137,7 +137,7 @@ test "Lay it here is disabled while a finger has the piece where it would be ref
 
 test "laying the last piece on a phone gives the map the focus, and doesn't scroll to it" {
   tab = open_touch_screen(390, 800)
-  journal = played(:first_fold, "4,2,0 4,4,2,f 4,2,1,f 5,3,2,f -")
+  journal = played(:first_fold, "{snug_pen} -")
   tab.store(:local, "walls-with-small-doors", json.encode(journal))
   touch(tab, 1, 2.5, 5.5)
   tab.finger_up()

@@ -1,6 +1,6 @@
 import test_tabs { BrowserTab, css, open_tab, wait }
 import ./rules/grid { Corner }
-import ./rules/helpers { played }
+import ./rules/helpers { played, snug_pen }
 import ./rules/hillsides { Hillside }
 import ./rules/journal { Journal }
 import ./rules/pieces { Placement, Pose, Turns }
@@ -76,7 +76,7 @@ test "a shuffled deal is new, and stays the same through a reload or starting ov
 }
 
 test "one click too many on Discard doesn't take down the finished hillside" {
-  tab = open_saved(played(:first_fold, "4,2,0 4,4,2,f 4,2,1,f 5,3,2,f -"))
+  tab = open_saved(played(:first_fold, "{snug_pen} -"))
   tab.hover("Discard")
   for _ in 0..2 {
     tab.pointer_down()
@@ -96,7 +96,7 @@ test "a finished hillside stays if the player thinks better of playing again" {
 }
 
 test "the result tells this game's score from the best, and gives a verdict by its stars" {
-  journal = played(:first_fold, "4,2,0 4,4,2,f 4,2,1,f 5,3,2,f 9,6,0 -")
+  journal = played(:first_fold, "{snug_pen} 9,6,0 -")
   expect open_saved(journal).is_visible("You scored 113, and your best here is 114.")
 
   tab = open_with_a_pen()
@@ -195,7 +195,7 @@ test "a result doesn't take the focus unless this tab has just ended its game" {
 }
 
 test "two stars have their own verdict, and the line says that the day is done until an Undo" {
-  tab = open_saved(played(:first_fold, "4,2,0 4,4,2,f 4,2,1,f 5,3,2,f 6,4,1"))
+  tab = open_saved(played(:first_fold, "{snug_pen} 6,4,1"))
   tab.click("Finish")
   expect tab.count(css(".ending .star.earned")) == 2
   expect tab.texts(css(".ending h2")) == ["Good walls, good neighbors"]

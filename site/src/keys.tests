@@ -1,5 +1,5 @@
 import test_tabs { BrowserTab, css, open_tab }
-import ./rules/helpers { played }
+import ./rules/helpers { played, snug_pen }
 import ./rules/journal { Journal }
 import ./steps { aim, first_folds_save, in_picture, open_saved, repeat_while_aiming }
 
@@ -94,7 +94,7 @@ table Control     | target: Literal            | moves: Int | best: Int? {
 test "however long a key is held on a control, it saves just what one press does" {
   set_time_limit(120s)
   (control, key) = (each(Control.all), each("enter", "space"))
-  tab = open_saved(Journal { ..played(:first_fold, "4,2,0 4,4,2,f 4,2,1,f 5,3,2,f"), best: Map() })
+  tab = open_saved(Journal { ..played(:first_fold, snug_pen), best: Map() })
   if control == :lay_it_here {
     (across, down) = in_picture(2.0, 5.0)
     tab.finger_down(css("#map"), across, down)

@@ -1,7 +1,7 @@
 import json
 import test_tabs { css, open_tab }
 import ./rules/grid { Corner }
-import ./rules/helpers { played }
+import ./rules/helpers { played, snug_pen }
 import ./rules/journal { Attempt }
 import ./rules/pieces { Placement, Pose, Turns }
 import ./steps { open_saved }
@@ -95,7 +95,7 @@ test "every control changes the hillside that's shown, and not one that another 
     ("-", "Undo"),
     ("-", "ctrl+z"),
     ("-", "Start over, Take it down"),
-    ("4,2,0 4,4,2,f 4,2,1,f 5,3,2,f", "Finish"),
+    (snug_pen, "Finish"),
     ("- - - - - -", "Play again, Take it down"),
     ("- - - - - -", "Shuffle, Take it down"),
   )

@@ -1,5 +1,5 @@
 import test_tabs { css, open_tab }
-import ./rules/helpers { played }
+import ./rules/helpers { played, snug_pen }
 import ./steps { build_most_of_a_pen, hold, lay, open_saved }
 
 with test_tabs
@@ -61,7 +61,7 @@ test "a finished game says what would have earned the second star, until it's un
 }
 
 test "a game at 110 asks for the third star, and once it's over says what would have earned it" {
-  tab = open_saved(played(:first_fold, "4,2,0 4,4,2,f 4,2,1,f 5,3,2,f 6,4,1"))
+  tab = open_saved(played(:first_fold, "{snug_pen} 6,4,1"))
   expect tab.texts(css(".total")) == ["110 points"]
   expect tab.texts(css(".goal")) == ["Reach 113 points for a third star."]
   tab.click(each("Finish", "Discard"))

@@ -3,7 +3,7 @@ import test_tabs { BrowserTab, css }
 import ./drawn { attributes, edges_outlined, squares_filled, tracks }
 import ./rules/creatures { Species }
 import ./rules/grid { Square, square_count }
-import ./rules/helpers { played, section }
+import ./rules/helpers { game_in, played, section }
 import ./rules/journal { Journal }
 import ./steps { open_saved }
 
@@ -61,7 +61,7 @@ test "a lens and a floor plan tint just the pens that their species has a door t
 test "a species' own doors have arrows, and every other barrier is outlined" {
   species = each(Species.all)
   tab = open_lens(five_pens(), species)
-  built = five_pens().game().highland.land.sections()
+  built = game_in(five_pens()).highland.land.sections()
   doors = built.filter(part => doors_of(species).contains("{part.barrier.symbol}"))
   expect attributes(tab, ".door", "data-barrier") == doors.map(door => "{door.barrier.name}")
   for door in doors {

@@ -1,5 +1,5 @@
 import test_tabs { BrowserTab, css, open_tab }
-import ./rules/helpers { played }
+import ./rules/helpers { played, snug_pen }
 import ./steps { open_saved }
 
 with test_tabs
@@ -8,7 +8,7 @@ const as_written: List<Text> = ["Stone wall", "Wall and stile", "Stone wall"]
 
 // First Fold is won with 114 points, and then shuffled.
 fn open_shuffled() -> BrowserTab {
-  tab = open_saved(played(:first_fold, "4,2,0 4,4,2,f 4,2,1,f 5,3,2,f - -"))
+  tab = open_saved(played(:first_fold, "{snug_pen} - -"))
   expect not tab.is_visible("Unshuffle")
   tab.click("Shuffle")
   expect tab.is_visible("Shuffle and start First Fold over?")

@@ -1,7 +1,7 @@
 import json
 import test_tabs { BrowserTab, css, open_tab }
 import ./drawn { sections_drawn }
-import ./rules/helpers { played, section }
+import ./rules/helpers { game_in, played, section, snug_pen }
 import ./rules/journal { Attempt, Journal }
 import ./rules/near { Near }
 import ./rules/pieces { Piece }
@@ -199,7 +199,7 @@ test "carrying on from First Fold's third move leaves the ditch to lay, which sc
   expect_game(tab, 69, 3)
   expect tab.count(css(".built .section")) == 8
   expect tab.texts(css(".slot")) == ["Ditch", "Stone wall", "Stone wall"]
-  expect json.decode<Journal>(tab.stored(:local, key) else panic("it was saved")).game().hand
+  expect game_in(json.decode<Journal>(tab.stored(:local, key) else panic("it was saved"))).hand
     == [Piece("d>d"), Piece("ww"), Piece("w>w")]
 
   tab.click("Turn")
@@ -264,7 +264,7 @@ test "a far hillside that's carried on lasts through a reload, and is listed bes
 const replace_question = "Replace your game on First Fold with the way up to move 3?"
 
 test "carrying on asks before it drops a move, and a no keeps the game and the place in the way" {
-  journal = played(:first_fold, each("7,4,0", "-", "4,2,0 4,4,2,f 4,2,1,f 5,3,2,f - -"))
+  journal = played(:first_fold, each("7,4,0", "-", "{snug_pen} - -"))
   tab = open_saved(journal)
   before = tab.stored(:local, key)
   carry_on_from(tab, 3)

@@ -1,4 +1,5 @@
 import ./creatures { Barrier }
+import ./game { Game }
 import ./grid { Corner, Heading, edge_beside, square_at }
 import ./journal { Journal }
 import ./land { Section }
@@ -31,13 +32,19 @@ pub fn ring(
   sections
 }
 
+// The game on the hillside that the journal is open at.
+pub fn game_in(journal: Journal) -> Game { journal.replay_on(journal.hillside()).game }
+
+// On First Fold, these settle the herd with no tuft to spare, for 114 points. Two pieces are left.
+pub const snug_pen = "4,2,0 4,4,2,f 4,2,1,f 5,3,2,f"
+
 // Uses the pieces in the order they're dealt. Each word of the plan is "x,y,turns", with ",f" for a
 // flip, or else "-" to discard the piece.
 pub fn played(near: Near, plan: Str) -> Journal {
   var journal = Journal { near }
-  pieces = journal.game().hand + journal.game().pile
+  pieces = game_in(journal).hand + game_in(journal).pile
   for i, word in plan.words().list() {
-    slot = journal.game().hand.find(pieces[i]) else panic("the piece is in the hand")
+    slot = game_in(journal).hand.find(pieces[i]) else panic("the piece is in the hand")
     journal.play(
       :near(near),
       if word == "-" { :discard(slot) } else { :lay(slot, read_placement(word)) },

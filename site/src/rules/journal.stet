@@ -2,7 +2,7 @@
 // so no saved text, however it was edited, can bring back a wall that the rules refuse.
 import json { Json }
 import ./far { FarNumber, far_numbers }
-import ./game { Game, Move }
+import ./game { Move }
 import ./hillsides { Hillside }
 import ./near { Near }
 import ./replay { Replay, played_out, replay_of }
@@ -67,8 +67,6 @@ pub fn Journal.far_surprises(self) -> List<FarNumber> {
 fn Journal.has_played(self, place: Hillside) -> Bool {
   not @attempt_on(place).moves.is_empty() or @best_on(place) is not none
 }
-
-pub fn Journal.game(self) -> Game { @replay_on(@hillside()).game }
 
 pub fn Journal.replay_on(self, place: Hillside) -> Replay {
   attempt = @attempt_on(place)

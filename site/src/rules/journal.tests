@@ -1,5 +1,6 @@
+import ./game { Game }
 import ./grid { Corner }
-import ./helpers { played }
+import ./helpers { game_in, played, snug_pen }
 import ./pieces { Placement, Pose, Turns }
 
 test "there's no best score until every herd has settled" {
@@ -7,13 +8,13 @@ test "there's no best score until every herd has settled" {
 }
 
 test "a later piece that loses points doesn't lower the best score" {
-  journal = played(:first_fold, "4,2,0 4,4,2,f 4,2,1,f 5,3,2,f 9,6,0")
-  expect score_of(journal.game().highland).total() == 113
+  journal = played(:first_fold, "{snug_pen} 9,6,0")
+  expect score_of(game_in(journal).highland).total() == 113
   expect journal.best.get("first_fold") == 114
 }
 
 test "a higher total replaces the best score" {
-  var journal = played(:first_fold, "4,2,0 4,4,2,f 4,2,1,f 5,3,2,f")
+  var journal = played(:first_fold, snug_pen)
   journal.best["first_fold"] = 113
   journal.play(:near(:first_fold), :finish)
   expect journal.best.get("first_fold") == 114
@@ -60,7 +61,8 @@ const sample_save: Str = embed "sample_save.json"
 // A shuffled game is saved as its seed, so a change to how Stet shuffles would garble every one.
 test "an earlier save still gives the games that were played, shuffled or not" {
   journal = json.decode<Journal>(sample_save)
-  expect score_of(journal.game().highland).total() == 114 and journal.best.get("first_fold") == 114
+  expect score_of(game_in(journal).highland).total() == 114
+    and journal.best.get("first_fold") == 114
 
   pass = journal.replay_on(:near(:vicuna_pass)).game
   expect pass.is_over() and score_of(pass.highland).total() == 24
@@ -192,7 +194,7 @@ test "the journal agrees with a plain history of games" (steps: Steps) {
       }
     }
 
-    expect journal.game() == models[open].now()
+    expect game_in(journal) == models[open].now()
     for kept in models {
       expect journal.best.get(kept.place.name()) == kept.best
       expect journal.replay_on(kept.place).is_cut_short == kept.is_cut_short

@@ -1,4 +1,4 @@
-import ./helpers { played }
+import ./helpers { game_in, played }
 import ./hillsides { Hillside }
 import ./score { score_of }
 
@@ -7,9 +7,9 @@ fn outcome(near: Near, written: Str) -> (Int, Int) {
   hillside = Hillside.near(near)
   (journal, way) = (played(near, written), hillside.way())
   expect way.steps.map(step => step.move) == journal.attempt_on(hillside).moves
-  expect way.game_after(way.steps.size) == journal.game() and journal.game().is_over()
+  expect way.game_after(way.steps.size) == game_in(journal) and game_in(journal).is_over()
 
-  score = score_of(journal.game().highland)
+  score = score_of(game_in(journal).highland)
   (score.total(), score.stars(hillside.targets()))
 }
 
