@@ -1,10 +1,11 @@
 import test_tabs { css, open_tab }
 import ./drawn { attributes }
+import ./helpers/saves { journal_with, open_saved }
 import ./rules/creatures { Barrier }
 import ./rules/far { FarNumber }
 import ./rules/helpers { game_in, played, ring, section, snug_pen }
 import ./rules/land { Section }
-import ./steps { aim, build_most_of_a_pen, far_journal, hold, lay, open_saved }
+import ./steps { aim, build_most_of_a_pen, hold, lay }
 
 with test_tabs
 
@@ -184,7 +185,7 @@ test "the line under a far hillside tells who lives there" {
       "Four herds, of seven, four, five and six alpacas, share this hillside with a herder, vicuñas, viscachas and a fox.",
     ),
   )
-  expect open_saved(far_journal(number)).texts(css(".advice")) == [line]
+  expect open_saved(journal_with(:far(number))).texts(css(".advice")) == [line]
 }
 
 // test/windows.py sets this itself, when it writes a line into the page.

@@ -1,11 +1,11 @@
+import json
 import test_tabs { BrowserTab, css, open_tab, wait }
 import ./drawn { squares_patched }
+import ./helpers/saves { open_saved, overwrite_save }
 import ./rules/grid { square_at }
 import ./rules/helpers { played, snug_pen }
 import ./rules/near { Near }
-import ./steps {
-  aim, expect_flags_clear_of_openings, hold, is_built_at, lay, open_saved, open_touch_screen,
-}
+import ./steps { aim, expect_flags_clear_of_openings, hold, is_built_at, lay, open_touch_screen }
 
 with test_tabs
 
@@ -37,7 +37,8 @@ test "everyone on the hillside is drawn" {
 }
 
 test "a herd that has moved is drawn just once, however quickly it was sent back and forth" {
-  tab = open_saved(played(:first_fold, snug_pen))
+  tab = open_tab("/")
+  overwrite_save(tab, json.encode(played(:first_fold, snug_pen)))
   wait(each(0s, 300ms, 1s))
   tab.click("Undo")
   wait(1s)

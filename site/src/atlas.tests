@@ -1,6 +1,6 @@
 import test_tabs { BrowserTab, css, open_tab }
+import ./helpers/saves { open_saved }
 import ./rules/journal { Journal }
-import ./steps { open_saved }
 
 with test_tabs
 

@@ -1,8 +1,8 @@
-import json
 import test_tabs { BrowserTab, css, open_tab }
 import ./drawn { sections_drawn }
+import ./helpers/saves { first_folds_save }
 import ./rules/helpers { played, section, snug_pen }
-import ./steps { aim, first_folds_save, hold, is_built_at, lay, in_picture, open_touch_screen }
+import ./steps { aim, hold, in_picture, is_built_at, lay, open_touch_screen }
 
 with test_tabs
 
@@ -121,8 +121,7 @@ fn slide(tab: BrowserTab, finger: Int, x: F64, y: F64) {
 }
 
 test "Lay it here is disabled while a finger has the piece where it would be refused" {
-  tab = open_touch_screen(390, 800)
-  tab.store(:local, "walls-with-small-doors", json.encode(played(:first_fold, "7,4,0")))
+  tab = open_touch_screen(390, 800, saved: played(:first_fold, "7,4,0"))
   for _ in 0..2 { tab.tap("Turn") }
   touch(tab, 1, 8.5, 4.5)
   tab.finger_up()
@@ -136,9 +135,7 @@ test "Lay it here is disabled while a finger has the piece where it would be ref
 }
 
 test "laying the last piece on a phone gives the map the focus, and doesn't scroll to it" {
-  tab = open_touch_screen(390, 800)
-  journal = played(:first_fold, "{snug_pen} -")
-  tab.store(:local, "walls-with-small-doors", json.encode(journal))
+  tab = open_touch_screen(390, 800, saved: played(:first_fold, "{snug_pen} -"))
   touch(tab, 1, 2.5, 5.5)
   tab.finger_up()
   top = tab.bounding_box(css("h1")).y

@@ -1,10 +1,10 @@
 import test_tabs { BrowserTab, css, open_tab, wait }
+import ./helpers/saves { open_saved }
 import ./rules/grid { Corner }
 import ./rules/helpers { played, snug_pen }
 import ./rules/hillsides { Hillside }
 import ./rules/journal { Journal }
 import ./rules/pieces { Placement, Pose, Turns }
-import ./steps { open_saved }
 
 with test_tabs
 

@@ -1,7 +1,8 @@
 import test_tabs { BrowserTab, css, open_tab }
+import ./helpers/saves { first_folds_save, open_saved }
 import ./rules/helpers { played, snug_pen }
 import ./rules/journal { Journal }
-import ./steps { aim, first_folds_save, in_picture, open_saved, repeat_while_aiming }
+import ./steps { aim, in_picture, repeat_while_aiming }
 
 with test_tabs
 

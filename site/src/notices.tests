@@ -1,22 +1,17 @@
 import json
-import test_tabs { BrowserTab, css, open_blank_tab, open_tab }
+import test_tabs { BrowserTab, css, open_tab }
+import ./helpers/saves { journal_with, open_saved, open_with_text, saved_text }
 import ./rules/game { Move }
 import ./rules/helpers { played }
-import ./rules/journal { Attempt, Journal }
-import ./steps { far_journal, go_far, hold, lay }
+import ./steps { go_far, hold, lay }
 
 with test_tabs
 
-const key = "walls-with-small-doors"
 const unreadable = "Your saved games couldn't be read, so you're starting afresh."
 const cut_short = "Part of this game couldn't be replayed."
 
-fn open_with_text(saved: Str) -> BrowserTab {
-  tab = open_blank_tab()
-  tab.store(:local, key, saved)
-  tab.visit("/")
-  tab
-}
+// No hand has an eighth slot.
+const refused_second: List<Move> = [:discard(0), :discard(7), :discard(0)]
 
 fn notices(tab: BrowserTab) -> List<Text> { tab.texts(css(".notice")) }
 
@@ -78,21 +73,13 @@ test "play goes on while the storage is full, and the next save has the move tha
   expect tab.is_visible("4 left")
 }
 
-// First Fold has these moves, and a best score of 114.
-fn open_with_moves(moves: List<Move>) -> BrowserTab {
-  var journal = Journal {}
-  journal.attempts["first_fold"] = Attempt { moves }
-  journal.best["first_fold"] = 114
-  open_with_text(json.encode(journal))
-}
-
 fn go_to(tab: BrowserTab, hillside: Str) {
   tab.click(css(".chooser"))
   tab.click(css(".hillside-{hillside}"))
 }
 
 test "a game stops before a refused move, and only its own hillside says so" {
-  tab = open_with_moves([:discard(0), :discard(7), :discard(0)])
+  tab = open_saved(journal_with(:near(:first_fold), refused_second))
   expect tab.is_visible("5 left") and notices(tab) == [cut_short]
   go_to(tab, "vicuna_pass")
   tab.click("Discard")
@@ -102,9 +89,7 @@ test "a game stops before a refused move, and only its own hillside says so" {
 }
 
 test "a far hillside's game stops before a refused move too, and the next one says nothing" {
-  tab = open_with_text(json.encode(far_journal(242, moves: [
-    :discard(0), :discard(7), :discard(0),
-  ])))
+  tab = open_saved(journal_with(:far(242), refused_second))
   expect tab.is_visible("9 left") and notices(tab) == [cut_short]
   go_far(tab, "243")
   expect notices(tab) == []
@@ -116,7 +101,9 @@ test "a far hillside's game stops before a refused move too, and the next one sa
 
 test "a move, an undo or a fresh start acts on the game as shown, and drops the rest for good" {
   (presses, left) = each(("Undo", 6), ("Discard", 4), ("Start over, Take it down", 6))
-  tab = open_with_moves([:discard(0), :discard(7), :discard(0)])
+  var journal = journal_with(:near(:first_fold), refused_second)
+  journal.best["first_fold"] = 114
+  tab = open_saved(journal)
   for press in presses.split_text(", ") { tab.click(press) }
   for _ in 0..2 {
     expect tab.is_visible("{left} left") and notices(tab) == []
@@ -129,7 +116,7 @@ test "a move, an undo or a fresh start acts on the game as shown, and drops the 
 }
 
 test "a game whose first move is refused has nothing to undo" {
-  tab = open_with_moves([:discard(7), :discard(0)])
+  tab = open_saved(journal_with(:near(:first_fold), [:discard(7), :discard(0)]))
   expect tab.is_visible("6 left") and notices(tab) == [cut_short] and tab.is_disabled("Undo")
   tab.press("ctrl+z")
   expect notices(tab) == [cut_short]
@@ -140,7 +127,12 @@ test "a game whose first move is refused has nothing to undo" {
 }
 
 test "neither notice covers the map, the hand or the warning about water, on a desk or a phone" {
-  tab = if each(true, false) { open_with_text("rubble") } else { open_with_moves([:discard(7)]) }
+  tab = if each(true, false) {
+    open_with_text("rubble")
+  } else {
+    open_saved(journal_with(:near(:first_fold), [:discard(7)]))
+  }
+
   for (width, height) in [(1280, 800), (360, 740)] {
     tab.resize(width, height)
     notice = tab.bounding_box(css(".notice"))
@@ -151,10 +143,10 @@ test "neither notice covers the map, the hand or the warning about water, on a d
 
 test "a piece that's refused for water is warned of, and leaves the notice and the save alone" {
   corner = played(:first_fold, "7,4,0").attempt_on(:near(:first_fold)).moves
-  tab = open_with_moves(corner + [:discard(7)])
-  before = tab.stored(:local, key)
+  tab = open_saved(journal_with(:near(:first_fold), corner + [:discard(7)]))
+  before = saved_text(tab)
   hold(tab, 1, turns: 2)
   lay(tab, 8.5, 4.5)
   expect tab.is_visible("Not here: that would leave the herder with no route to water.")
-  expect notices(tab) == [cut_short] and tab.stored(:local, key) == before
+  expect notices(tab) == [cut_short] and saved_text(tab) == before
 }

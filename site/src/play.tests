@@ -1,23 +1,17 @@
 import json
-import test_tabs { css, open_tab }
+import test_tabs { BrowserTab, css, open_tab, wait }
+import ./drawn { attributes }
+import ./helpers/saves { journal_with, open_saved, overwrite_save, saved_journal }
 import ./rules/grid { Corner }
 import ./rules/helpers { played, snug_pen }
 import ./rules/journal { Attempt }
+import ./rules/near { Near }
 import ./rules/pieces { Placement, Pose, Turns }
-import ./steps { open_saved }
 
 with test_tabs
 
-const key = "walls-with-small-doors"
-
 fn lay_first_piece(x: Int, y: Int, turns: Turns) -> Move {
   :lay(0, Placement { top_left: Corner { x, y }, pose: Pose { turns } })
-}
-
-fn saved(moves: List<Move>) -> Text {
-  var written = Journal {}
-  written.attempts["first_fold"] = Attempt { moves }
-  json.encode(written)
 }
 
 test "moves last through a reload, and can still be undone" {
@@ -33,8 +27,7 @@ test "moves last through a reload, and can still be undone" {
 }
 
 test "starting over asks first" {
-  tab = open_tab("/")
-  tab.store(:local, key, saved([lay_first_piece(7, 4, 0)]))
+  tab = open_saved(journal_with(:near(:first_fold), [lay_first_piece(7, 4, 0)]))
   tab.click("Start over")
   tab.click("Cancel")
   expect tab.count(css(".built .section")) == 3
@@ -52,16 +45,40 @@ test "two tabs play one game" {
   expect second.is_visible("5 left")
 }
 
-test "a saved move that walls the herder in isn't built" {
+// The words on the page, and the lines and places of what's drawn.
+fn all_shown(tab: BrowserTab) -> List<Text> {
+  drawn = [
+    (".patch", "d"),
+    (".built .section", "transform"),
+    (".plan-vicuna .floor", "d"),
+  ].flat_map(((selector, name)) => attributes(tab, selector, name))
+  boxes = tab.bounding_boxes(css(".board :is(.tuft, .crag-dark, .fold, .flag, .animal)"))
+  drawn + boxes.map(box => "{box.x.round()} {box.y.round()}") + [tab.screen()]
+}
+
+test "a tab that hears of another's game shows just what a reload does" {
+  set_time_limit(120s)
   tab = open_tab("/")
-  tab.store(:local, key, saved([lay_first_piece(7, 4, 0), lay_first_piece(8, 4, 2)]))
-  tab.reload()
+  tab.set_reduced_motion(true)
+  for hillside in Near.all.map(near => Hillside.near(near)) + [Hillside.far(242), :far(499)] {
+    way = hillside.way()
+    overwrite_save(tab, json.encode(journal_with(hillside, way.first_moves(way.steps.size - 1))))
+    wait(1s)
+    heard = all_shown(tab)
+    tab.reload()
+    expect heard == all_shown(tab) and tab.texts(css(".chooser")) == [hillside.title()]
+  }
+}
+
+test "a saved move that walls the herder in isn't built" {
+  moves: List<Move> = [lay_first_piece(7, 4, 0), lay_first_piece(8, 4, 2)]
+  tab = open_saved(journal_with(:near(:first_fold), moves))
   expect tab.count(css(".built .section")) == 3 and tab.is_visible("5 left")
 }
 
 test "a save that can't be read gives a new game" {
   tab = open_tab("/")
-  tab.store(:local, key, "rubble")
+  overwrite_save(tab, "rubble")
   tab.reload()
   tab.click("Discard")
   expect tab.is_visible("5 left")
@@ -104,13 +121,13 @@ test "every control changes the hillside that's shown, and not one that another 
   var newer = copy shown
   newer.go_to(elsewhere)
   newer.attempts[elsewhere.name()] = Attempt { moves: [:discard(1)] }
-  tab.store(:local, key, json.encode(newer), is_heard: false)
+  overwrite_save(tab, json.encode(newer), is_heard: false)
 
   for press in presses.split_text(", ") {
     if press[0] is 'A'..='Z' { tab.click(press) } else { tab.press_in(css("#map"), press) }
   }
 
-  after = json.decode<Journal>(tab.stored(:local, key) else panic("it was saved"))
+  after = saved_journal(tab)
   expect after.attempts.get(elsewhere.name()) == newer.attempts.get(elsewhere.name())
   expect after.attempts.get("first_fold") != newer.attempts.get("first_fold")
 }

@@ -1,29 +1,16 @@
 // What the page tests have in common.
 import json
-import test_tabs { BoundingBox, BrowserTab, css, open_blank_tab, open_tab }
-import ./rules/far { FarNumber }
-import ./rules/game { Move }
-import ./rules/journal { Attempt, Journal }
+import test_tabs { BoundingBox, BrowserTab, css, open_blank_tab }
+import ./helpers/saves { overwrite_save }
+import ./rules/journal { Journal }
 
-pub fn open_saved(journal: Journal) -> BrowserTab {
-  tab = open_tab("/")
-  tab.store(:local, "walls-with-small-doors", json.encode(journal))
-  tab
-}
-
-pub fn open_touch_screen(width: Int, height: Int) -> BrowserTab {
+pub fn open_touch_screen(width: Int, height: Int, saved: Journal? = none) -> BrowserTab {
   tab = open_blank_tab()
+  if saved is some(journal) { overwrite_save(tab, json.encode(journal)) }
   tab.add_touch_screen()
   tab.resize(width, height)
   tab.visit("/")
   tab
-}
-
-// A journal that's open at this far hillside, where these moves are saved.
-pub fn far_journal(number: FarNumber, moves: List<Move> = []) -> Journal {
-  var journal = Journal { far: number }
-  journal.attempts["far_{number}"] = Attempt { moves }
-  journal
 }
 
 pub fn go_far(tab: BrowserTab, typed: Str) {
@@ -53,12 +40,6 @@ pub fn repeat_while_aiming(tab: BrowserTab, key: Str, x: F64, y: F64) {
     if tab.count(css("dialog")) == 0 { aim(tab, x + F64(step) / 40.0, y) }
     tab.key_repeat(key)
   }
-}
-
-// What's saved of First Fold: how many moves, and its best score.
-pub fn first_folds_save(tab: BrowserTab) -> (Int, Int?) {
-  journal = json.decode<Journal>(tab.stored(:local, "walls-with-small-doors") else "\{}")
-  (journal.attempt_on(:near(:first_fold)).moves.size, journal.best_on(:near(:first_fold)))
 }
 
 // Chooses the first, second or third piece in the hand, and turns it.

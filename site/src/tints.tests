@@ -1,11 +1,11 @@
 // What each species' lens and floor plan draw, read back from the page.
 import test_tabs { BrowserTab, css }
 import ./drawn { attributes, edges_outlined, squares_filled, tracks }
+import ./helpers/saves { open_saved }
 import ./rules/creatures { Species }
 import ./rules/grid { Square, square_count }
 import ./rules/helpers { game_in, played, section }
 import ./rules/journal { Journal }
-import ./steps { open_saved }
 
 with test_tabs
 

@@ -1,10 +1,18 @@
 import test_tabs { BrowserTab, css, open_tab }
+import ./drawn { attributes }
+import ./helpers/saves { open_saved, saved_text }
 import ./rules/helpers { played, snug_pen }
-import ./steps { open_saved }
 
 with test_tabs
 
-const as_written: List<Text> = ["Stone wall", "Wall and stile", "Stone wall"]
+const as_written: List<Text> = [
+  "Stone wall", "Wall and stile", "Stone wall", "Ditch", "Stone wall", "Stone wall",
+]
+
+// Four pieces have the same name, so the hand alone often looks the same after a shuffle.
+fn deal_shown(tab: BrowserTab) -> List<Text> {
+  tab.texts(css(".slot")) + attributes(tab, ".pile li", "aria-label")
+}
 
 // First Fold is won with 114 points, and then shuffled.
 fn open_shuffled() -> BrowserTab {
@@ -13,13 +21,13 @@ fn open_shuffled() -> BrowserTab {
   tab.click("Shuffle")
   expect tab.is_visible("Shuffle and start First Fold over?")
   tab.click("Take it down")
-  expect tab.texts(css(".slot")) != as_written
+  expect deal_shown(tab) != as_written
   tab
 }
 
 test "Unshuffle is offered on the shuffled hillside alone, through a reload or starting over" {
   tab = open_shuffled()
-  shuffled = tab.texts(css(".slot"))
+  shuffled = deal_shown(tab)
   expect tab.is_visible("Unshuffle")
   tab.reload()
   expect tab.is_visible("Unshuffle")
@@ -30,7 +38,7 @@ test "Unshuffle is offered on the shuffled hillside alone, through a reload or s
   for _ in 0..6 { tab.click("Discard") }
   tab.click("Play again")
   tab.click("Take it down")
-  expect tab.texts(css(".slot")) == shuffled and tab.is_visible("Unshuffle")
+  expect deal_shown(tab) == shuffled and tab.is_visible("Unshuffle")
 
   tab.click("First Fold")
   tab.click(css(".hillside-vicuna_pass"))
@@ -40,15 +48,15 @@ test "Unshuffle is offered on the shuffled hillside alone, through a reload or s
 test "Unshuffle asks, and then deals as written, whether the game is untouched, under way or over" {
   tab = open_shuffled()
   for _ in 0..each(0, 1, 6) { tab.click("Discard") }
-  before = tab.stored(:local, "walls-with-small-doors")
+  before = saved_text(tab)
   tab.click("Unshuffle")
   expect tab.is_visible("Unshuffle and start First Fold over?")
   tab.click("Cancel")
-  expect tab.stored(:local, "walls-with-small-doors") == before
+  expect saved_text(tab) == before
 
   tab.click("Unshuffle")
   tab.click("Take it down")
-  expect tab.is_visible("6 left") and tab.texts(css(".slot")) == as_written
+  expect tab.is_visible("6 left") and deal_shown(tab) == as_written
   expect not tab.is_visible("Unshuffle")
   tab.click("First Fold")
   expect tab.is_visible("Best: 114")
@@ -61,7 +69,7 @@ test "the keyboard can unshuffle, and go on playing" {
   expect tab.is_focused("Unshuffle")
   tab.press("enter")
   tab.press_in("Take it down", "enter")
-  expect tab.texts(css(".slot")) == as_written
+  expect deal_shown(tab) == as_written
   tab.press("n")
   expect tab.texts(css(".slot[aria-pressed=true]")) == ["Wall and stile"]
 }
@@ -86,5 +94,5 @@ test "a yes unshuffles the hillside that was asked about, though another tab has
 
   second.click("Vicuña Pass")
   second.click(css(".hillside-first_fold"))
-  expect second.texts(css(".slot")) == as_written
+  expect deal_shown(second) == as_written
 }

@@ -1,18 +1,15 @@
 import json
 import test_tabs { BrowserTab, css, open_tab }
 import ./drawn { sections_drawn }
+import ./helpers/saves { first_folds_save, journal_with, open_saved, overwrite_save, saved_journal, saved_text }
 import ./rules/helpers { game_in, played, section, snug_pen }
-import ./rules/journal { Attempt, Journal }
+import ./rules/journal { Journal }
 import ./rules/near { Near }
 import ./rules/pieces { Piece }
-import ./steps {
-  aim, expect_flags_clear_of_openings, first_folds_save, go_far, lay, open_saved,
-  repeat_while_aiming,
-}
+import ./steps { aim, expect_flags_clear_of_openings, go_far, lay, repeat_while_aiming }
 
 with test_tabs
 
-const key = "walls-with-small-doors"
 const carry = "Carry on from here"
 const unshuffled = "This way is for the pieces unshuffled."
 
@@ -47,7 +44,7 @@ test "First Fold's way is shown move by move, and leaves the game and its record
   expect not tab.is_visible(unshuffled)
   tab.click("Close")
   expect tab.texts(css(".total")) == ["69 points"] and tab.is_visible("6 left")
-  expect tab.is_disabled("Undo") and tab.stored(:local, key) is none
+  expect tab.is_disabled("Undo") and saved_text(tab) is none
   tab.click("First Fold")
   expect tab.has_text(css(".hillside-first_fold"), "Not yet settled")
   tab.click("Close")
@@ -75,13 +72,13 @@ test "the piece just laid is marked, a discard marks nothing, and Back takes one
 
 test "a way starts at the bare hillside, whether the game is untouched, under way or over" {
   tab = open_saved(played(:fox_country, each("", "7,2,1 -", "4,2,0 - - - - - - - - - - -")))
-  before = tab.stored(:local, key)
+  before = saved_text(tab)
   tab.click("Show a way")
   expect tab.count(css("#way-map .section")) == 0
   press_next(tab, 9)
   expect tally(tab) == "Move 9 of 12: 97 points"
   press_next(tab, 3)
-  expect tally(tab) == "Move 12 of 12: 220 points" and tab.stored(:local, key) == before
+  expect tally(tab) == "Move 12 of 12: 220 points" and saved_text(tab) == before
 }
 
 test "a shuffled game is shown the unshuffled way, and the game's keys do nothing meanwhile" {
@@ -89,7 +86,7 @@ test "a shuffled game is shown the unshuffled way, and the game's keys do nothin
   tab.click("Shuffle")
   tab.click("Take it down")
   tab.click("Discard")
-  (hand, saved, screen) = (tab.texts(css(".slot")), tab.stored(:local, key), tab.screen())
+  (hand, saved, screen) = (tab.texts(css(".slot")), saved_text(tab), tab.screen())
 
   tab.click("Show a way")
   expect tab.is_visible(unshuffled)
@@ -101,7 +98,7 @@ test "a shuffled game is shown the unshuffled way, and the game's keys do nothin
 
   tab.reload()
   expect tab.texts(css(".slot")) == hand and tab.is_visible("5 left")
-  expect tab.stored(:local, key) == saved
+  expect saved_text(tab) == saved
 }
 
 test "the keyboard can open a way, go to each end of it, and return to the game" {
@@ -199,8 +196,7 @@ test "carrying on from First Fold's third move leaves the ditch to lay, which sc
   expect_game(tab, 69, 3)
   expect tab.count(css(".built .section")) == 8
   expect tab.texts(css(".slot")) == ["Ditch", "Stone wall", "Stone wall"]
-  expect game_in(json.decode<Journal>(tab.stored(:local, key) else panic("it was saved"))).hand
-    == [Piece("d>d"), Piece("ww"), Piece("w>w")]
+  expect game_in(saved_journal(tab)).hand == [Piece("d>d"), Piece("ww"), Piece("w>w")]
 
   tab.click("Turn")
   lay(tab, 5.5, 3.5)
@@ -266,18 +262,18 @@ const replace_question = "Replace your game on First Fold with the way up to mov
 test "carrying on asks before it drops a move, and a no keeps the game and the place in the way" {
   journal = played(:first_fold, each("7,4,0", "-", "{snug_pen} - -"))
   tab = open_saved(journal)
-  before = tab.stored(:local, key)
+  before = saved_text(tab)
   carry_on_from(tab, 3)
   expect tab.is_visible(replace_question)
   if each(true, false) { tab.click("Cancel") } else { tab.press("escape") }
-  expect tab.stored(:local, key) == before
+  expect saved_text(tab) == before
   expect tally(tab) == "Move 3 of 6: 69 points" and tab.is_focused(carry)
 
   tab.click(carry)
   tab.click("Take it down")
   expect_game(tab, 69, 3)
   expect tab.is_focused(css("#map"))
-  expect tab.stored(:local, key)
+  expect saved_text(tab)
     == json.encode(Journal { ..played(:first_fold, "4,2,0 4,4,2,f 4,2,1,f"), best: journal.best })
 }
 
@@ -290,9 +286,7 @@ test "carrying on further along the way doesn't ask, however the pieces were pos
 }
 
 test "carrying on unshuffles the pieces, and asks only if a move has been made with them" {
-  var journal = Journal {}
-  journal.attempts["first_fold"] = Attempt { seed: 7 }
-  tab = open_saved(journal)
+  tab = open_saved(journal_with(:near(:first_fold), seed: 7))
   expect tab.is_visible("Unshuffle")
   has_moved = each(false, true)
   if has_moved { tab.click("Discard") }
@@ -305,9 +299,9 @@ test "carrying on unshuffles the pieces, and asks only if a move has been made w
 test "carrying on asks about a move from another tab that this one hasn't heard of" {
   tab = open_tab("/")
   newer = json.encode(played(:first_fold, "7,4,0"))
-  tab.store(:local, key, newer, is_heard: false)
+  overwrite_save(tab, newer, is_heard: false)
   carry_on_from(tab, 3)
-  expect tab.is_visible(replace_question) and tab.stored(:local, key) == newer
+  expect tab.is_visible(replace_question) and saved_text(tab) == newer
 }
 
 test "a yes carries on the hillside that was asked about, though another tab has moved on" {
