@@ -1,11 +1,11 @@
 import test_tabs { css, open_tab }
-import ./drawn { attributes }
+import ./helpers/drawn { attributes }
+import ./helpers/gestures { aim, build_most_of_a_pen, hold, lay }
 import ./helpers/saves { journal_with, open_saved }
 import ./rules/creatures { Barrier }
 import ./rules/far { FarNumber }
 import ./rules/helpers { game_in, played, ring, section, snug_pen }
 import ./rules/land { Section }
-import ./steps { aim, build_most_of_a_pen, hold, lay }
 
 with test_tabs
 

@@ -1,11 +1,12 @@
 import json
 import test_tabs { BrowserTab, css, open_tab, wait }
-import ./drawn { squares_patched }
+import ./helpers/drawn { squares_patched }
+import ./helpers/gestures { aim, hold, lay, open_touch_screen }
+import ./helpers/measures { expect_flags_clear_of_openings, is_built_at, places_of }
 import ./helpers/saves { open_saved, overwrite_save }
 import ./rules/grid { square_at }
 import ./rules/helpers { played, snug_pen }
 import ./rules/near { Near }
-import ./steps { aim, expect_flags_clear_of_openings, hold, is_built_at, lay, open_touch_screen }
 
 with test_tabs
 
@@ -43,18 +44,6 @@ test "a herd that has moved is drawn just once, however quickly it was sent back
   tab.click("Undo")
   wait(1s)
   expect tab.count(css("#map .herd .animal")) == 5 and tab.count(css(".leaving, .arriving")) == 0
-}
-
-// The column and row under the middle of each of these drawings.
-fn places_of(tab: BrowserTab, selector: Str) -> List<(F64, F64)> {
-  map = tab.bounding_box(css("#map"))
-  scale = 840.0 / map.width
-  tab.bounding_boxes(css("#map {selector}")).map(
-    box => (
-      (((box.x + box.width / 2.0 - map.x) * scale - 24.0) / 72.0).floor(),
-      (((box.y + box.height / 2.0 - map.y) * scale - 104.0) / 72.0).floor(),
-    )
-  )
 }
 
 test "everyone is drawn on the square that their route to water starts from" {

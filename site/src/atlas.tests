@@ -1,22 +1,18 @@
-import test_tabs { BrowserTab, css, open_tab }
+import test_tabs { css, open_tab }
+import ./helpers/gestures { choose_hillside }
 import ./helpers/saves { open_saved }
 import ./rules/journal { Journal }
 
 with test_tabs
 
-fn go_to(tab: BrowserTab, hillside: Near) {
-  tab.click(css(".chooser"))
-  tab.click(css(".hillside-{hillside.name}"))
-}
-
 test "each hillside keeps its own game" {
   tab = open_tab("/")
   tab.click("Discard")
-  go_to(tab, :vicuna_pass)
+  choose_hillside(tab, :near(:vicuna_pass))
   expect tab.is_visible("10 left") and tab.is_disabled("Undo")
   tab.reload()
   expect tab.texts(css(".chooser")) == ["Vicuña Pass"]
-  go_to(tab, :first_fold)
+  choose_hillside(tab, :near(:first_fold))
   expect tab.is_visible("5 left")
 }
 
@@ -29,16 +25,16 @@ test "each hillside's best score is rated by its own targets" {
 
 test "the fox's lens is put away on a hillside with no fox" {
   tab = open_tab("/")
-  go_to(tab, :fox_country)
+  choose_hillside(tab, :near(:fox_country))
   tab.click("Fox")
   expect tab.count(css(".room")) == 1
-  go_to(tab, :first_fold)
+  choose_hillside(tab, :near(:first_fold))
   expect tab.texts(css("[aria-selected=true]")) == ["Landscape"] and tab.count(css(".shut")) == 0
 }
 
 test "the largest hillside lists its four herds and both wild ranges" {
   tab = open_tab("/")
-  go_to(tab, :whole_mountain)
+  choose_hillside(tab, :near(:whole_mountain))
   expect tab.texts(css("#map .flag")) == ["6", "5", "4", "7"]
 
   // Ten of the 77 squares are crags.

@@ -1,8 +1,9 @@
 import test_tabs { BrowserTab, css, open_tab }
-import ./drawn { sections_drawn }
+import ./helpers/drawn { sections_drawn }
+import ./helpers/gestures { aim, aim_by_touch, hold, lay, open_touch_screen, slide, touch }
+import ./helpers/measures { in_picture, is_built_at }
 import ./helpers/saves { first_folds_save }
 import ./rules/helpers { played, section, snug_pen }
-import ./steps { aim, hold, in_picture, is_built_at, lay, open_touch_screen }
 
 with test_tabs
 
@@ -58,9 +59,8 @@ test "a finger drags the piece into place, and a button lays it" {
   tab = open_tab("/")
   tab.resize(390, 800)
   hold(tab, 2)
-  (start, end) = (in_picture(2.5, 5.5), in_picture(6.5, 2.5))
-  tab.finger_down(css("#map"), start.0, start.1)
-  tab.finger_move(css("#map"), end.0, end.1)
+  touch(tab, 2.5, 5.5)
+  slide(tab, 6.5, 2.5)
   tab.finger_up()
   expect tab.count(css(".held .section")) == 2 and tab.is_visible("6 left")
 
@@ -110,34 +110,21 @@ test "only a mouse, or what touches the map, moves the piece, on a map of any si
   expect aim_of(event) == if pointer.moves_the_piece { some(Aim { x, y }) } else { none }
 }
 
-fn touch(tab: BrowserTab, finger: Int, x: F64, y: F64) {
-  (across, down) = in_picture(x, y)
-  tab.finger_down(css("#map"), across, down, finger: finger)
-}
-
-fn slide(tab: BrowserTab, finger: Int, x: F64, y: F64) {
-  (across, down) = in_picture(x, y)
-  tab.finger_move(css("#map"), across, down, finger: finger)
-}
-
 test "Lay it here is disabled while a finger has the piece where it would be refused" {
   tab = open_touch_screen(390, 800, saved: played(:first_fold, "7,4,0"))
   for _ in 0..2 { tab.tap("Turn") }
-  touch(tab, 1, 8.5, 4.5)
-  tab.finger_up()
+  aim_by_touch(tab, 8.5, 4.5)
   expect tab.texts(css(".advice"))
     == ["Not here: that would leave the herder with no route to water."]
   expect tab.is_disabled("Lay it here")
 
-  touch(tab, 1, 2.5, 4.5)
-  tab.finger_up()
+  aim_by_touch(tab, 2.5, 4.5)
   expect tab.is_enabled("Lay it here") and tab.is_visible("5 left")
 }
 
 test "laying the last piece on a phone gives the map the focus, and doesn't scroll to it" {
   tab = open_touch_screen(390, 800, saved: played(:first_fold, "{snug_pen} -"))
-  touch(tab, 1, 2.5, 5.5)
-  tab.finger_up()
+  aim_by_touch(tab, 2.5, 5.5)
   top = tab.bounding_box(css("h1")).y
   tab.scroll_by(css("h1"), 0.0, 200.0)
   expect tab.bounding_box(css("h1")).y == top - 200.0
@@ -149,17 +136,16 @@ test "laying the last piece on a phone gives the map the focus, and doesn't scro
 }
 
 fn pinch(tab: BrowserTab) {
-  touch(tab, 1, 5.0, 4.0)
-  touch(tab, 2, 6.5, 4.0)
-  slide(tab, 1, 3.0, 4.0)
-  slide(tab, 2, 8.5, 4.0)
+  touch(tab, 5.0, 4.0)
+  touch(tab, 6.5, 4.0, finger: 2)
+  slide(tab, 3.0, 4.0)
+  slide(tab, 8.5, 4.0, finger: 2)
   for finger in 1..=2 { tab.finger_up(finger: finger) }
 }
 
 test "a pinch leaves the piece where it was aimed, and Lay it here lays it there" {
   tab = open_touch_screen(390, 800)
-  touch(tab, 1, 2.0, 1.5)
-  tab.finger_up()
+  aim_by_touch(tab, 2.0, 1.5)
   aimed = sections_drawn(tab, ".held")
   pinch(tab)
   expect aimed.size == 3 and sections_drawn(tab, ".held") == aimed
@@ -180,7 +166,7 @@ type Spot = on_map | off_map
 // The fingers are numbered from 1, and each has a column of its own.
 fn land_finger(tab: BrowserTab, finger: Int, spot: Spot) {
   match spot {
-    :on_map => touch(tab, finger, 3.0 * F64(finger), 4.0)
+    :on_map => touch(tab, 3.0 * F64(finger), 4.0, finger: finger)
     :off_map => tab.finger_down(css(".advice"), 100.0 * F64(finger), 20.0, finger: finger)
   }
 }
@@ -197,21 +183,21 @@ test "whatever two fingers do, the piece is as it was until both lift, and then 
     expect before.is_empty() != was_aimed
 
     land_finger(tab, 1, first)
-    if first == :on_map { slide(tab, 1, 3.0, 5.5) }
+    if first == :on_map { slide(tab, 3.0, 5.5) }
     land_finger(tab, 2, second)
     expect sections_drawn(tab, ".held") == before
 
-    if does_spread { slide(tab, 2, 10.0, 1.0) }
+    if does_spread { slide(tab, 10.0, 1.0, finger: 2) }
     tab.finger_up(finger: lifted)
-    slide(tab, left, 5.0, 2.0)
+    slide(tab, 5.0, 2.0, finger: left)
     expect sections_drawn(tab, ".held") == before
 
     land_finger(tab, lifted, :on_map)
     for finger in [left, lifted] { tab.finger_up(finger: finger) }
     expect sections_drawn(tab, ".held") == before and first_folds_save(tab) == (0, none)
 
-    touch(tab, 1, 7.0, 5.5)
-    slide(tab, 1, 2.0, 1.5)
+    touch(tab, 7.0, 5.5)
+    slide(tab, 2.0, 1.5)
     tab.finger_up()
     expect sections_drawn(tab, ".held")
       == [section(1, 1, :north, :wall), section(2, 1, :north, :wall), section(2, 1, :east, :wall)]
@@ -221,8 +207,8 @@ test "whatever two fingers do, the piece is as it was until both lift, and then 
 test "a pinch doesn't bring back an aim from before the game changed" {
   tab = open_touch_screen(390, 800)
   tab.tap(css("#map"))
-  touch(tab, 1, 3.0, 4.0)
+  touch(tab, 3.0, 4.0)
   open_tab("/").click("Discard")
-  touch(tab, 2, 6.0, 4.0)
+  touch(tab, 6.0, 4.0, finger: 2)
   expect tab.is_visible("5 left") and tab.count(css(".held")) == 0
 }

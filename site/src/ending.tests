@@ -1,5 +1,7 @@
 import test_tabs { BrowserTab, css, open_tab, wait }
+import ./helpers/gestures { choose_hillside, hold_key }
 import ./helpers/saves { open_saved }
+import ./helpers/ways { carry_on_from }
 import ./rules/grid { Corner }
 import ./rules/helpers { played, snug_pen }
 import ./rules/hillsides { Hillside }
@@ -126,13 +128,9 @@ test "The Whole Mountain leads on to 100, each far hillside to the next, and 499
 
 test "Enter that's held on Finish leaves the focus on the result, a Tab from its first button" {
   tab = open_tab("/")
-  tab.click("Show a way")
-  for _ in 0..4 { tab.click(css("dialog button", text: "Next")) }
-  tab.click("Carry on from here")
+  carry_on_from(tab, 4)
   tab.focus("Finish")
-  tab.key_down("enter")
-  for _ in 0..4 { tab.key_repeat("enter") }
-  tab.key_up("enter")
+  hold_key(tab, "enter")
   expect tab.texts(css(".total")) == ["114 points"] and tab.count(css(".ending .star.earned")) == 3
   expect tab.texts(css(".chooser")) == ["First Fold"] and tab.is_focused(css(".ending"))
 
@@ -186,11 +184,8 @@ test "a result doesn't take the focus unless this tab has just ended its game" {
   for _ in 0..5 { other.click("Discard") }
   expect tab.is_visible(css(".ending")) and tab.is_focused("Show a way")
 
-  for name in ["vicuna_pass", "first_fold"] {
-    tab.click(css(".chooser"))
-    tab.click(css(".hillside-{name}"))
-  }
-
+  choose_hillside(tab, :near(:vicuna_pass))
+  choose_hillside(tab, :near(:first_fold))
   expect tab.is_visible(css(".ending")) and tab.is_focused(css(".chooser"))
 }
 

@@ -1,8 +1,8 @@
 import test_tabs { BrowserTab, css, open_tab }
+import ./helpers/gestures { go_far }
 import ./helpers/saves { open_saved }
 import ./rules/far { far_numbers }
 import ./rules/journal { Journal }
-import ./steps { go_far }
 
 with test_tabs
 

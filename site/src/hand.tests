@@ -1,7 +1,7 @@
 import test_tabs { css, open_tab, role, wait }
+import ./helpers/gestures { hold }
 import ./helpers/saves { open_saved }
 import ./rules/helpers { played }
-import ./steps { hold }
 
 with test_tabs
 

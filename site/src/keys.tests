@@ -1,8 +1,9 @@
 import test_tabs { BrowserTab, css, open_tab }
+import ./helpers/gestures { aim, aim_by_touch, hold_key, hold_key_while_aiming }
 import ./helpers/saves { first_folds_save, open_saved }
+import ./helpers/ways { carry, show_way_by_keys }
 import ./rules/helpers { played, snug_pen }
 import ./rules/journal { Journal }
-import ./steps { aim, in_picture, repeat_while_aiming }
 
 with test_tabs
 
@@ -62,9 +63,7 @@ test "Enter or Space that's held on the map lays one piece" {
   tab.focus(css("#map"))
   for (key, x, left) in [("enter", 2.0, 5), ("space", 6.0, 4)] {
     aim(tab, x, 5.0)
-    tab.key_down(key)
-    repeat_while_aiming(tab, key, x, 5.0)
-    tab.key_up(key)
+    hold_key_while_aiming(tab, key, x, 5.0)
     expect tab.texts(css(".hand header .muted")) == ["{left} left"]
   }
 }
@@ -76,9 +75,7 @@ test "an arrow that's held keeps moving the piece" {
   pressed_thrice = tab.attribute(first_span, "transform")
 
   press_all(tab, "escape up")
-  tab.key_down("left")
-  for _ in 0..2 { tab.key_repeat("left") }
-  tab.key_up("left")
+  hold_key(tab, "left", repeats: 2)
   expect tab.attribute(first_span, "transform") == pressed_thrice
 }
 
@@ -96,29 +93,19 @@ test "however long a key is held on a control, it saves just what one press does
   set_time_limit(120s)
   (control, key) = (each(Control.all), each("enter", "space"))
   tab = open_saved(Journal { ..played(:first_fold, snug_pen), best: Map() })
-  if control == :lay_it_here {
-    (across, down) = in_picture(2.0, 5.0)
-    tab.finger_down(css("#map"), across, down)
-    tab.finger_up()
-  } else {
-    aim(tab, 2.0, 5.0)
-  }
-
+  if control == :lay_it_here { aim_by_touch(tab, 2.0, 5.0) } else { aim(tab, 2.0, 5.0) }
   if control is :carry_on | :yes_to_carry_on {
-    tab.press_in("Show a way", "enter")
-    for _ in 0..control.moves { tab.press("enter") }
-    if control == :yes_to_carry_on { tab.press_in("Carry on from here", "enter") }
+    show_way_by_keys(tab, control.moves)
+    if control == :yes_to_carry_on { tab.press_in(carry, "enter") }
   }
 
   tab.focus(css(control.target))
-  tab.key_down(key)
   if control == :lay_it_here {
     // A mouse over the map would take that button away.
-    for _ in 0..4 { tab.key_repeat(key) }
+    hold_key(tab, key)
   } else {
-    repeat_while_aiming(tab, key, 2.0, 5.0)
+    hold_key_while_aiming(tab, key, 2.0, 5.0)
   }
 
-  tab.key_up(key)
   expect first_folds_save(tab) == (control.moves, control.best)
 }

@@ -1,7 +1,7 @@
 import test_tabs { BrowserTab, css, open_tab }
 import ./art/geometry { area_of }
+import ./helpers/gestures { aim, build_most_of_a_pen, hold, lay }
 import ./rules/grid { square_at }
-import ./steps { aim, build_most_of_a_pen, hold, lay }
 
 with test_tabs
 

@@ -1,9 +1,9 @@
 import json
 import test_tabs { BrowserTab, css, open_tab }
+import ./helpers/gestures { choose_hillside, go_far, hold, lay }
 import ./helpers/saves { journal_with, open_saved, open_with_text, saved_text }
 import ./rules/game { Move }
 import ./rules/helpers { played }
-import ./steps { go_far, hold, lay }
 
 with test_tabs
 
@@ -73,18 +73,13 @@ test "play goes on while the storage is full, and the next save has the move tha
   expect tab.is_visible("4 left")
 }
 
-fn go_to(tab: BrowserTab, hillside: Str) {
-  tab.click(css(".chooser"))
-  tab.click(css(".hillside-{hillside}"))
-}
-
 test "a game stops before a refused move, and only its own hillside says so" {
   tab = open_saved(journal_with(:near(:first_fold), refused_second))
   expect tab.is_visible("5 left") and notices(tab) == [cut_short]
-  go_to(tab, "vicuna_pass")
+  choose_hillside(tab, :near(:vicuna_pass))
   tab.click("Discard")
   expect notices(tab) == []
-  go_to(tab, "first_fold")
+  choose_hillside(tab, :near(:first_fold))
   expect tab.is_visible("5 left") and notices(tab) == [cut_short]
 }
 
@@ -93,7 +88,7 @@ test "a far hillside's game stops before a refused move too, and the next one sa
   expect tab.is_visible("9 left") and notices(tab) == [cut_short]
   go_far(tab, "243")
   expect notices(tab) == []
-  go_to(tab, "far_242")
+  choose_hillside(tab, :far(242))
   expect tab.is_visible("9 left") and notices(tab) == [cut_short]
   tab.click("Undo")
   expect tab.is_visible("10 left") and notices(tab) == [] and tab.is_disabled("Undo")

@@ -1,6 +1,7 @@
 import json
 import test_tabs { BrowserTab, css, open_tab, wait }
-import ./drawn { attributes }
+import ./helpers/drawn { attributes }
+import ./helpers/gestures { choose_hillside }
 import ./helpers/saves { journal_with, open_saved, overwrite_save, saved_journal }
 import ./rules/grid { Corner }
 import ./rules/helpers { played, snug_pen }
@@ -90,14 +91,13 @@ test "a yes takes down the hillside that was asked about, though another tab has
   (first, second) = (open_saved(both), open_tab("/"))
   first.click("Discard")
   first.click("Start over")
-  second.click("First Fold")
-  second.click(css(".hillside-vicuna_pass"))
+  choose_hillside(second, :near(:vicuna_pass))
   expect first.is_visible("Start First Fold over?")
   first.click("Take it down")
   expect second.count(css(".built .section")) == 3
 
-  second.click("Vicuña Pass")
-  second.click(css(".hillside-first_fold"))
+  expect second.texts(css(".chooser")) == ["Vicuña Pass"]
+  choose_hillside(second, :near(:first_fold))
   expect second.is_visible("6 left")
 }
 

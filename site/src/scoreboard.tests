@@ -1,7 +1,7 @@
 import test_tabs { css, open_tab }
+import ./helpers/gestures { build_most_of_a_pen, hold, lay }
 import ./helpers/saves { open_saved }
 import ./rules/helpers { played, snug_pen }
-import ./steps { build_most_of_a_pen, hold, lay }
 
 with test_tabs
 

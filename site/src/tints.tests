@@ -1,6 +1,6 @@
 // What each species' lens and floor plan draw, read back from the page.
 import test_tabs { BrowserTab, css }
-import ./drawn { attributes, edges_outlined, squares_filled, tracks }
+import ./helpers/drawn { attributes, edges_outlined, squares_filled, tracks }
 import ./helpers/saves { open_saved }
 import ./rules/creatures { Species }
 import ./rules/grid { Square, square_count }

@@ -1,5 +1,6 @@
 import test_tabs { BrowserTab, css, open_tab }
-import ./drawn { attributes }
+import ./helpers/drawn { attributes }
+import ./helpers/gestures { choose_hillside }
 import ./helpers/saves { open_saved, saved_text }
 import ./rules/helpers { played, snug_pen }
 
@@ -40,8 +41,7 @@ test "Unshuffle is offered on the shuffled hillside alone, through a reload or s
   tab.click("Take it down")
   expect deal_shown(tab) == shuffled and tab.is_visible("Unshuffle")
 
-  tab.click("First Fold")
-  tab.click(css(".hillside-vicuna_pass"))
+  choose_hillside(tab, :near(:vicuna_pass))
   expect tab.is_visible("10 left") and not tab.is_visible("Unshuffle")
 }
 
@@ -86,13 +86,12 @@ test "Unshuffle and its question fit a small phone" {
 test "a yes unshuffles the hillside that was asked about, though another tab has moved on" {
   (first, second) = (open_shuffled(), open_tab("/"))
   first.click("Unshuffle")
-  second.click("First Fold")
-  second.click(css(".hillside-vicuna_pass"))
+  choose_hillside(second, :near(:vicuna_pass))
   second.click("Discard")
   first.click("Take it down")
   expect second.is_visible("9 left")
 
-  second.click("Vicuña Pass")
-  second.click(css(".hillside-first_fold"))
+  expect second.texts(css(".chooser")) == ["Vicuña Pass"]
+  choose_hillside(second, :near(:first_fold))
   expect deal_shown(second) == as_written
 }

@@ -1,23 +1,22 @@
 import json
 import test_tabs { BrowserTab, css, open_tab }
-import ./drawn { sections_drawn }
-import ./helpers/saves { first_folds_save, journal_with, open_saved, overwrite_save, saved_journal, saved_text }
+import ./helpers/drawn { sections_drawn }
+import ./helpers/gestures { aim, choose_hillside, go_far, hold_key, hold_key_while_aiming, lay }
+import ./helpers/measures { expect_flags_clear_of_openings }
+import ./helpers/saves {
+  first_folds_save, journal_with, open_saved, overwrite_save, saved_journal, saved_text,
+}
+import ./helpers/ways {
+  carry, carry_on_from, expect_game, press_next, show_way_by_keys, show_way_to, tally,
+}
 import ./rules/helpers { game_in, played, section, snug_pen }
 import ./rules/journal { Journal }
 import ./rules/near { Near }
 import ./rules/pieces { Piece }
-import ./steps { aim, expect_flags_clear_of_openings, go_far, lay, repeat_while_aiming }
 
 with test_tabs
 
-const carry = "Carry on from here"
 const unshuffled = "This way is for the pieces unshuffled."
-
-fn tally(tab: BrowserTab) -> Text { tab.texts(css(".tally")).join("") }
-
-fn press_next(tab: BrowserTab, times: Int) {
-  for _ in 0..times { tab.click(css("dialog button", text: "Next")) }
-}
 
 fn expect_first_folds_way(tab: BrowserTab) {
   expect tab.is_visible("One way to three stars") and tally(tab) == "Move 0 of 6: 69 points"
@@ -55,8 +54,7 @@ test "First Fold's way is shown move by move, and leaves the game and its record
 
 test "the piece just laid is marked, a discard marks nothing, and Back takes one move off" {
   tab = open_tab("/")
-  tab.click("Show a way")
-  press_next(tab, 2)
+  show_way_to(tab, 2)
   second = Set.of([section(4, 4, :south, :wall), section(5, 4, :west, :stile)])
   expect Set.of(sections_drawn(tab, ".marked")) == second
   expect tab.count(css(".earlier .section")) == 3 and tab.count(css(".used .stonework")) == 2
@@ -103,8 +101,7 @@ test "a shuffled game is shown the unshuffled way, and the game's keys do nothin
 
 test "the keyboard can open a way, go to each end of it, and return to the game" {
   tab = open_tab("/")
-  tab.press_in("Show a way", "enter")
-  for _ in 0..8 { tab.press("enter") }
+  show_way_by_keys(tab, 8)
   expect tally(tab) == "Move 6 of 6: 114 points"
   tab.press("shift+tab")
   for _ in 0..8 { tab.press("enter") }
@@ -120,20 +117,18 @@ test "the keyboard can open a way, go to each end of it, and return to the game"
 
 test "a way begins again when another tab opens a different hillside" {
   (first, second) = (open_saved(played(:fox_country, "")), open_tab("/"))
-  first.click("Show a way")
-  press_next(first, 9)
+  show_way_to(first, 9)
   second.click("Discard")
   expect tally(first) == "Move 9 of 12: 97 points"
-  second.click("Fox Country")
-  second.click(css(".hillside-first_fold"))
+  expect second.texts(css(".chooser")) == ["Fox Country"]
+  choose_hillside(second, :near(:first_fold))
   expect tally(first) == "Move 0 of 6: 69 points"
 }
 
 test "a way fits a phone, upright or sideways, with no scrolling" {
   set_time_limit(120s)
   tab = open_saved(played(:whole_mountain, ""))
-  tab.click("Show a way")
-  press_next(tab, 13)
+  show_way_to(tab, 13)
   for (width, height) in [(320, 568), (390, 844), (568, 320), (844, 390), (640, 540), (1280, 720)] {
     tab.resize(width, height)
     expect not tab.overflows_horizontally(css("dialog"))
@@ -148,22 +143,10 @@ test "no flag covers an opening at the end of any near hillside's way" {
   set_time_limit(120s)
   for hillside in Near.all {
     tab = open_saved(played(hillside, ""))
-    tab.click("Show a way")
-    press_next(tab, hillside.layout().plan.size)
+    show_way_to(tab, hillside.layout().plan.size)
     expect_flags_clear_of_openings(tab, "#way-map")
     tab.close()
   }
-}
-
-fn carry_on_from(tab: BrowserTab, move: Int) {
-  tab.click("Show a way")
-  press_next(tab, move)
-  tab.click(carry)
-}
-
-fn expect_game(tab: BrowserTab, points: Int, left: Int) {
-  expect tab.count(css("dialog")) == 0
-  expect tab.texts(css(".total")) == ["{points} points"] and tab.is_visible("{left} left")
 }
 
 // What the chooser says of First Fold's best score, and its stars.
@@ -221,8 +204,7 @@ test "carrying on records no best score though the herd is settled, and Finish t
 
 test "the keyboard can carry on, which leaves it on the map, and Undo takes one move at a time" {
   tab = open_saved(played(:fox_country, ""))
-  tab.press_in("Show a way", "enter")
-  for _ in 0..9 { tab.press("enter") }
+  show_way_by_keys(tab, 9)
   tab.press("tab")
   tab.press(each("enter", "space"))
   expect tab.is_focused(css("#map"))
@@ -312,8 +294,7 @@ test "a yes carries on the hillside that was asked about, though another tab has
   first.click("Take it down")
   expect second.is_visible("5 left") and second.count(css(".built .section")) == 0
 
-  second.click(css(".chooser"))
-  second.click(css(".hillside-first_fold"))
+  choose_hillside(second, :near(:first_fold))
   expect_game(second, 69, 3)
 }
 
@@ -323,8 +304,7 @@ test "one click too many on Carry on from here neither answers its question nor 
   has_moved = each(false, true)
   tab = open_saved(played(:first_fold, if has_moved { "-" } else { "" }))
   tab.resize(width, height)
-  tab.click("Show a way")
-  press_next(tab, 3)
+  show_way_to(tab, 3)
   tab.double_click(carry)
   expect tab.is_visible(replace_question) == has_moved
   if not has_moved { expect_game(tab, 69, 3) }
@@ -343,19 +323,12 @@ test "on a phone, carrying on brings the map back into view, with the focus" {
   expect tab.is_focused(css("#map")) and map.y.round() >= 0.0 and map.y + map.height <= 568.0
 }
 
-fn hold_enter_to_carry_on(tab: BrowserTab, move: Int) {
-  tab.press_in("Show a way", "enter")
-  for _ in 0..move { tab.press("enter") }
-  tab.focus(carry)
-  tab.key_down("enter")
-}
-
 test "Enter that's held on Carry on from here lays nothing under a moving mouse" {
   tab = open_tab("/")
   aim(tab, 2.0, 5.0)
-  hold_enter_to_carry_on(tab, 4)
-  repeat_while_aiming(tab, "enter", 2.0, 5.0)
-  tab.key_up("enter")
+  show_way_by_keys(tab, 4)
+  tab.focus(carry)
+  hold_key_while_aiming(tab, "enter", 2.0, 5.0)
   expect_game(tab, 114, 2)
   expect first_folds_save(tab) == (4, none)
 
@@ -370,9 +343,9 @@ test "Enter that's held on Carry on from here doesn't lay a piece that was alrea
   tab.press("up")
   expect tab.count(css(".held")) == 1
 
-  hold_enter_to_carry_on(tab, 2)
-  for _ in 0..4 { tab.key_repeat("enter") }
-  tab.key_up("enter")
+  show_way_by_keys(tab, 2)
+  tab.focus(carry)
+  hold_key(tab, "enter")
   expect_game(tab, 69, 4)
   expect first_folds_save(tab) == (2, none)
 }

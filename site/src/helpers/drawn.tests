@@ -1,8 +1,8 @@
 // Reads the map's paths back as squares and edges, without the geometry that drew them.
 import test_tabs { BrowserTab, css }
-import ./rules/creatures { Barrier }
-import ./rules/grid { Corner, Edge, Square, edge_between, square_at }
-import ./rules/land { Section }
+import ../rules/creatures { Barrier }
+import ../rules/grid { Corner, Edge, Square, edge_between, square_at }
+import ../rules/land { Section }
 
 // This attribute of each element that matches. They have to be siblings.
 pub fn attributes(tab: BrowserTab, selector: Str, name: Str) -> List<Text> {
