@@ -23,15 +23,6 @@ test "each hillside's best score is rated by its own targets" {
     == [3, 3, 2, 2, 2, 1]
 }
 
-test "the fox's lens is put away on a hillside with no fox" {
-  tab = open_tab("/")
-  choose_hillside(tab, :near(:fox_country))
-  tab.click("Fox")
-  expect tab.count(css(".room")) == 1
-  choose_hillside(tab, :near(:first_fold))
-  expect tab.texts(css("[aria-selected=true]")) == ["Landscape"] and tab.count(css(".shut")) == 0
-}
-
 test "the largest hillside lists its four herds and both wild ranges" {
   tab = open_tab("/")
   choose_hillside(tab, :near(:whole_mountain))

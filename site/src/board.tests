@@ -71,13 +71,6 @@ test "a finger drags the piece into place, and a button lays it" {
   expect tab.is_visible("5 left") and not tab.is_disabled("Lay it here")
 }
 
-test "the held piece is shown turned in the hand" {
-  tab = open_tab("/")
-  hold(tab, 3, turns: 1)
-  expect tab.attribute(css(".slot[aria-pressed=true] svg > g:first-of-type"), "transform")
-    == "translate(0 -72) rotate(90)"
-}
-
 // A test's browser has no pen, so its events are written out.
 test "a pen that's lifted leaves the piece where it was put" {
   pressed = PointerEvent { x: 384.0, y: 284.0, width: 840.0, pen: true, pressure: 0.4 }

@@ -17,13 +17,6 @@ test "the guide says who gets past each barrier" {
   expect tab.count(css(".entry")) == 0
 }
 
-test "the hand says who the held piece lets through" {
-  tab = open_tab("/")
-  expect tab.is_visible("A stone wall lets nobody through.")
-  tab.click("Wall and stile")
-  expect tab.is_visible("A stile lets herders through.")
-}
-
 test "the guide gives the points that the score's own tests expect" {
   tab = open_tab("/")
   tab.click("How to play")

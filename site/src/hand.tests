@@ -5,6 +5,13 @@ import ./rules/helpers { played }
 
 with test_tabs
 
+test "the hand says who the held piece lets through" {
+  tab = open_tab("/")
+  expect tab.is_visible("A stone wall lets nobody through.")
+  tab.click("Wall and stile")
+  expect tab.is_visible("A stile lets herders through.")
+}
+
 test "a piece with two kinds of opening has a line for each" {
   tab = open_saved(played(:fox_country, ""))
   for _ in 0..3 { tab.click("Discard") }
@@ -73,4 +80,11 @@ test "a piece keeps its turn while it's held, and the next is picked up as it's 
   tab.click("Turn")
   tab.click("Wall and stile")
   expect tab.attribute(first_span, "transform") != as_dealt
+}
+
+test "the held piece is shown turned in the hand" {
+  tab = open_tab("/")
+  hold(tab, 3, turns: 1)
+  expect tab.attribute(css(".slot[aria-pressed=true] svg > g:first-of-type"), "transform")
+    == "translate(0 -72) rotate(90)"
 }

@@ -1,6 +1,6 @@
 import test_tabs { BrowserTab, css, open_tab }
 import ./art/geometry { area_of }
-import ./helpers/gestures { aim, build_most_of_a_pen, hold, lay }
+import ./helpers/gestures { aim, build_most_of_a_pen, choose_hillside, hold, lay }
 import ./rules/grid { square_at }
 
 with test_tabs
@@ -76,4 +76,13 @@ test "a loose herd's range is outlined at the crags, and left open at the rim" {
   tab = open_tab("/")
   tab.click("Alpaca")
   expect path_of(tab, ".bounds").bytes.count(byte => byte == 'M') == 4 + 4 + 2 + 3
+}
+
+test "the fox's lens is put away on a hillside with no fox" {
+  tab = open_tab("/")
+  choose_hillside(tab, :near(:fox_country))
+  tab.click("Fox")
+  expect tab.count(css(".room")) == 1
+  choose_hillside(tab, :near(:first_fold))
+  expect tab.texts(css("[aria-selected=true]")) == ["Landscape"] and tab.count(css(".shut")) == 0
 }
