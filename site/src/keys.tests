@@ -1,7 +1,7 @@
 import test_tabs { BrowserTab, css, open_tab }
 import ./helpers/gestures { aim, aim_by_touch, hold_key, hold_key_while_aiming }
 import ./helpers/saves { first_folds_save, open_saved }
-import ./helpers/ways { carry, show_way_by_keys }
+import ./helpers/ways { carry, carry_on_from, expect_game, show_way_by_keys }
 import ./rules/helpers { played, snug_pen }
 import ./rules/journal { Journal }
 
@@ -108,4 +108,31 @@ test "however long a key is held on a control, it saves just what one press does
   }
 
   expect first_folds_save(tab) == (control.moves, control.best)
+}
+
+test "Enter that's held on Carry on from here lays nothing under a moving mouse" {
+  tab = open_tab("/")
+  aim(tab, 2.0, 5.0)
+  show_way_by_keys(tab, 4)
+  tab.focus(carry)
+  hold_key_while_aiming(tab, "enter", 2.0, 5.0)
+  expect_game(tab, 114, 2)
+  expect first_folds_save(tab) == (4, none)
+
+  tab.press("enter")
+  expect_game(tab, 114, 1)
+}
+
+test "Enter that's held on Carry on from here doesn't lay a piece that was already on the map" {
+  tab = open_tab("/")
+  carry_on_from(tab, 2)
+  tab.hover(css("h1"))
+  tab.press("up")
+  expect tab.count(css(".held")) == 1
+
+  show_way_by_keys(tab, 2)
+  tab.focus(carry)
+  hold_key(tab, "enter")
+  expect_game(tab, 69, 4)
+  expect first_folds_save(tab) == (2, none)
 }
