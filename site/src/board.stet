@@ -5,6 +5,7 @@ import ./art/residents { Residents, ThirstBubble }
 import ./art/rooms { Doors, Rooms, Tracks }
 import ./art/stonework { Sections }
 import ./art/terrain { Terrain }
+import ./focus
 import ./held { Aim }
 import ./keys
 import ./lenses
@@ -19,7 +20,7 @@ pub view Board() {
   >
     <Terrain ground={play.game.highland.land.ground}/>
     <svg
-      id="map"
+      id={focus.Target.map.id}
       viewBox="0 0 {picture_width} {picture_height}"
       role="button"
       aria-label="The hillside. Arrow keys move the piece, and Enter lays it."

@@ -3,7 +3,7 @@ import ./helpers/drawn { sections_drawn }
 import ./helpers/gestures { aim, aim_by_touch, hold, lay, open_touch_screen, slide, touch }
 import ./helpers/measures { in_picture, is_built_at }
 import ./helpers/saves { first_folds_save }
-import ./rules/helpers { played, section, snug_pen }
+import ./rules/helpers { played, section }
 
 with test_tabs
 
@@ -113,19 +113,6 @@ test "Lay it here is disabled while a finger has the piece where it would be ref
 
   aim_by_touch(tab, 2.5, 4.5)
   expect tab.is_enabled("Lay it here") and tab.is_visible("5 left")
-}
-
-test "laying the last piece on a phone gives the map the focus, and doesn't scroll to it" {
-  tab = open_touch_screen(390, 800, saved: played(:first_fold, "{snug_pen} -"))
-  aim_by_touch(tab, 2.5, 5.5)
-  top = tab.bounding_box(css("h1")).y
-  tab.scroll_by(css("h1"), 0.0, 200.0)
-  expect tab.bounding_box(css("h1")).y == top - 200.0
-
-  tab.tap("Lay it here")
-  expect tab.is_visible(css(".ending")) and tab.texts(css(".total")) == ["114 points"]
-  expect tab.texts(css(".goal")) == ["That's all three stars."]
-  expect tab.is_focused(css("#map")) and tab.bounding_box(css("h1")).y == top - 200.0
 }
 
 fn pinch(tab: BrowserTab) {

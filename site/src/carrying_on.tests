@@ -173,16 +173,3 @@ test "one click too many on Carry on from here neither answers its question nor 
   expect tab.is_visible(replace_question) == has_moved
   if not has_moved { expect_game(tab, 69, 3) }
 }
-
-test "on a phone, carrying on brings the map back into view, with the focus" {
-  set_time_limit(120s)
-  has_moved = each(false, true)
-  tab = open_saved(played(:first_fold, if has_moved { "-" } else { "" }))
-  tab.resize(320, 568)
-  carry_on_from(tab, 3)
-  if has_moved { tab.click("Take it down") }
-
-  // The browser scrolls by whole pixels, and the map's top may lie between two.
-  map = tab.bounding_box(css("#map"))
-  expect tab.is_focused(css("#map")) and map.y.round() >= 0.0 and map.y + map.height <= 568.0
-}

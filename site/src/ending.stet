@@ -2,6 +2,7 @@
 import icons { Icon }
 import ./afresh
 import ./art/stars { Stars }
+import ./focus
 import ./play
 
 table verdict(stars: Int) -> Str {
@@ -11,13 +12,8 @@ table verdict(stars: Int) -> Str {
   else => "A mountain with room for everyone"
 }
 
-// A button that ends the game goes off the page, and would leave the focus on nothing.
-pub fn focus_if_over() {
-  if play.game.is_over() { Window.focus("result") }
-}
-
 pub view Ending() {
-  <section id="result" class="panel ending" aria-label="Result" tabindex="-1">
+  <section id={focus.Target.result.id} class="panel ending" aria-label="Result" tabindex="-1">
     <span class="rating"><Stars earned={play.stars}/></span>
     <h2>{verdict(play.stars)}</h2>
     if play.stars == 0 {

@@ -1,29 +1,10 @@
-import test_tabs { BrowserTab, css, open_tab, wait }
-import ./helpers/gestures { choose_hillside, hold_key }
-import ./helpers/saves { open_saved }
-import ./helpers/ways { carry_on_from }
-import ./rules/grid { Corner }
+import test_tabs { css, open_tab, wait }
+import ./helpers/saves { open_saved, open_with_a_pen }
 import ./rules/helpers { played, snug_pen }
 import ./rules/hillsides { Hillside }
 import ./rules/journal { Journal }
-import ./rules/pieces { Placement, Pose, Turns }
 
 with test_tabs
-
-// First Fold, with the pen of 102 points that the scoreboard's tests build by hand.
-fn open_with_a_pen() -> BrowserTab {
-  var journal = Journal {}
-  for (slot, x, y, turns) in [
-    (2, 6, 2, 1), (0, 4, 4, 2), (0, 4, 2, 0), (1, 3, 3, 0), (0, 4, 2, 3),
-  ] {
-    journal.play(
-      :near(:first_fold),
-      :lay(slot, Placement { top_left: Corner { x, y }, pose: Pose { turns: Turns(turns) } }),
-    )
-  }
-
-  open_saved(journal)
-}
 
 test "finishing gives the result, and leads on to the next hillside" {
   tab = open_with_a_pen()
@@ -124,69 +105,6 @@ test "The Whole Mountain leads on to 100, each far hillside to the next, and 499
   } else {
     expect not tab.has_text(css(".ending"), "On to")
   }
-}
-
-test "Enter that's held on Finish leaves the focus on the result, a Tab from its first button" {
-  tab = open_tab("/")
-  carry_on_from(tab, 4)
-  tab.focus("Finish")
-  hold_key(tab, "enter")
-  expect tab.texts(css(".total")) == ["114 points"] and tab.count(css(".ending .star.earned")) == 3
-  expect tab.texts(css(".chooser")) == ["First Fold"] and tab.is_focused(css(".ending"))
-
-  tab.press("tab")
-  expect tab.is_focused("On to Vicuña Pass")
-}
-
-test "the last Discard leaves the focus on the result, and a reload doesn't" {
-  tab = open_tab("/")
-  tab.focus("Discard")
-  for _ in 0..6 { tab.press("enter") }
-  expect tab.texts(css(".ending h2")) == ["Night falls on a restless herd"]
-  expect tab.is_focused(css(".ending")) and tab.count(css("dialog")) == 0
-
-  tab.press("tab")
-  expect tab.is_focused("Play again")
-
-  tab.reload()
-  expect tab.is_visible(css(".ending")) and not tab.is_focused(css(".ending"))
-}
-
-// These are all the controls that can end a game.
-table LastPress | target: Literal            | then_focused: Literal {
-  finish        | ".progress button"         | ".ending"
-  discard       | ".tools button:last-child" | ".ending"
-  map           | "#map"                     | "#map"
-  lay_it_here   | ".hand .primary"           | "#map"
-}
-
-test "however a game is ended, the focus is on the result, or on the map if a piece was laid" {
-  set_time_limit(120s)
-  last = each(LastPress.all)
-  tab = open_with_a_pen()
-  if last == :lay_it_here { tab.tap(css("#map")) } else { tab.press_in(css("#map"), "up") }
-  if each(some("enter"), some("space"), none) is some(key) {
-    tab.press_in(css(last.target), key)
-  } else {
-    tab.click(css(last.target))
-  }
-
-  expect tab.is_visible(css(".ending")) and tab.is_focused(css(last.then_focused))
-}
-
-test "a result doesn't take the focus unless this tab has just ended its game" {
-  tab = open_tab("/")
-  tab.press_in("Discard", "enter")
-  expect tab.is_focused("Discard")
-
-  tab.focus("Show a way")
-  other = open_tab("/")
-  for _ in 0..5 { other.click("Discard") }
-  expect tab.is_visible(css(".ending")) and tab.is_focused("Show a way")
-
-  choose_hillside(tab, :near(:vicuna_pass))
-  choose_hillside(tab, :near(:first_fold))
-  expect tab.is_visible(css(".ending")) and tab.is_focused(css(".chooser"))
 }
 
 test "two stars have their own verdict, and the line says that the day is done until an Undo" {

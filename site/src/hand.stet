@@ -1,10 +1,9 @@
 // The pieces in the player's hand, and those still to come.
-import browser
 import icons { Icon }
 import widgets/list_keys
 import ./art/stonework { PiecePicture }
 import ./doors { PieceNote }
-import ./ending
+import ./focus
 import ./held
 import ./play
 import ./words { piece_name }
@@ -16,7 +15,14 @@ pub view Hand() {
       <span class="muted">"{play.game.pieces_left()} left"</span>
     </header>
     if held.is_by_touch {
-      <button class="primary" disabled={held.outcome is none} on.click={lay_it_here()}>
+      <button
+        class="primary"
+        disabled={held.outcome is none}
+        on.click={
+          held.lay()
+          focus.after_lay_it_here()
+        }
+      >
         <Icon name={icons.check}/>"Lay it here"
       </button>
     }
@@ -40,7 +46,7 @@ pub view Hand() {
       <button
         on.click={
           held.discard()
-          ending.focus_if_over()
+          focus.after_discard_or_finish()
         }
       >
         <Icon name={icons.x}/>"Discard"
@@ -48,14 +54,6 @@ pub view Hand() {
     </div>
     if not play.game.pile.is_empty() { <Pile/> }
   </section>
-}
-
-// The button goes with the last piece. Scrolling to the map could then hide the result on a phone.
-fn lay_it_here() {
-  held.lay()
-  if play.game.is_over() and document.get_element_by_id("map") is some(map) {
-    map.focus(prevent_scroll: true)
-  }
 }
 
 // Tab stops at the first piece and the arrows go along the rest, so that each shows its name.

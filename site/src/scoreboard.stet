@@ -2,7 +2,7 @@
 import ./art/figures { Portrait }
 import ./art/stars { Stars }
 import ./art/tassels { Tassel, tassel_of }
-import ./ending
+import ./focus
 import ./play
 import ./rules/score { HerdScore, WildScore }
 import ./words { capitalized }
@@ -20,7 +20,7 @@ pub view Scoreboard() {
           class="small primary"
           on.click={
             play.make_move(:finish)
-            ending.focus_if_over()
+            focus.after_discard_or_finish()
           }
         >
           "Finish"

@@ -6,6 +6,7 @@ import ./art/geometry { picture_height, picture_width }
 import ./art/residents { Residents }
 import ./art/stonework { PiecePicture, Sections }
 import ./art/terrain { Terrain }
+import ./focus
 import ./play
 import ./rules/highland { Highland }
 import ./rules/hillsides { Hillside }
@@ -115,7 +116,7 @@ action carry_on(place: Hillside, count: Int) {
   }
 
   @is_open = false
-  Window.focus("map")
+  focus.after_carrying_on()
 }
 
 fn deed(step: Step) -> Text {

@@ -2,8 +2,10 @@
 import json
 import test_tabs { BrowserTab, open_blank_tab }
 import ../rules/game { Move }
+import ../rules/grid { Corner }
 import ../rules/hillsides { Hillside }
 import ../rules/journal { Attempt, Journal }
+import ../rules/pieces { Placement, Pose, Turns }
 
 // Players' games are under this key, so the tests don't take it from the page's code.
 const key = "walls-with-small-doors"
@@ -42,4 +44,19 @@ pub fn saved_journal(tab: BrowserTab) -> Journal {
 pub fn first_folds_save(tab: BrowserTab) -> (Int, Int?) {
   journal = saved_journal(tab)
   (journal.attempt_on(:near(:first_fold)).moves.size, journal.best_on(:near(:first_fold)))
+}
+
+// First Fold, with the pen of 102 points that `build_most_of_a_pen` begins by hand.
+pub fn open_with_a_pen() -> BrowserTab {
+  var journal = Journal {}
+  for (slot, x, y, turns) in [
+    (2, 6, 2, 1), (0, 4, 4, 2), (0, 4, 2, 0), (1, 3, 3, 0), (0, 4, 2, 3),
+  ] {
+    journal.play(
+      :near(:first_fold),
+      :lay(slot, Placement { top_left: Corner { x, y }, pose: Pose { turns: Turns(turns) } }),
+    )
+  }
+
+  open_saved(journal)
 }
