@@ -70,6 +70,7 @@ def main():
             assert held(tab) == upper_left
         touch(tab, "End", (1, x - 75, y))
         touch(tab, "End")
+        open_menu(tab)
         assert tab.run("visualViewport.scale") > 1.2
         assert held(tab) == upper_left and tab.run("localStorage.getItem('walls-with-small-doors')") is None
 

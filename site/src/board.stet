@@ -1,5 +1,4 @@
 // The map, and laying a piece on it with the pointer.
-import browser
 import ./art/geometry { margin, picture_height, picture_width, sky_height, square_size }
 import ./art/residents { Residents, ThirstBubble }
 import ./art/rooms { Doors, Rooms, Tracks }
@@ -9,12 +8,13 @@ import ./focus
 import ./held { Aim }
 import ./keys
 import ./lenses
+import ./pinch
 import ./play
 
 pub view Board() {
   <div
     class="board"
-    on.mount={watch_for_pinches()}
+    on.mount={pinch.watch()}
     class.dusk={play.game.is_over()}
     class.through-lens={lenses.lens != :landscape}
   >
@@ -31,7 +31,7 @@ pub view Board() {
       // The second half of a double click would lay the next piece on top of this one.
       on.click={if not held.is_by_touch and event.click_count <= 1 { held.lay() }}
       on.keydown={keys.press_on_map(event)}
-      on.contextmenu.prevent={if not is_part_of_pinch(event) { held.turn() }}
+      on.contextmenu.prevent={if not pinch.is_source_of(event) { held.turn() }}
     >
       <Scene key={play.hillside}/>
     </svg>
@@ -52,21 +52,8 @@ view Scene() {
   for resident in held.thirsty { <ThirstBubble resident={resident}/> }
 }
 
-// Either finger of a pinch may land beside the map, so this hears them all, before the map does.
-// A finger is primary if no other was down when it landed.
-fn watch_for_pinches() {
-  window.on_pointerdown(
-    pointer => if pointer.pointer_type == "touch" {
-      if pointer.is_primary { held.begin_touch() } else { held.begin_pinch() }
-    },
-    capture: true,
-  )
-}
-
-fn is_part_of_pinch(event: PointerEvent) -> Bool { event.touch and held.is_pinch }
-
 fn point(event: PointerEvent) {
-  if is_part_of_pinch(event) { return }
+  if pinch.is_source_of(event) { return }
   if aim_of(event) is some(aim) { held.aim_at(aim, event.touch or event.pen) }
 }
 

@@ -7,24 +7,21 @@ import ./rules/pieces { Piece, Placement, Pose }
 // A place on the map, measured in squares from its top left corner.
 pub data Aim { x: F64, y: F64 }
 
+// How the piece is turned, and where it's aimed if it's over the map.
+pub data Grip { pose: Pose = Pose {}, aim: Aim? = none }
+
 var chosen_slot = 0
-pub var pose = Pose {}
-var aim: Aim? = none
+pub var grip = Grip {}
+pub live pose = @grip.pose
 
 // A finger can't hover and hides what's under it, so it only aims, and a button lays the piece.
 pub var is_by_touch = false
-
-// A pinch begins as one finger, which aims. This is how the piece was before that finger landed.
-var before_touch: (Pose, Aim?) = (Pose {}, none)
-
-// Whether the latest touch has had a second finger.
-pub var is_pinch = false
 
 // The hand shrinks toward the end of a game, and may lose the slot that was chosen.
 pub live slot = min(@chosen_slot, play.game.hand.size - 1)
 pub live piece: Piece? = play.game.hand.get(@slot)
 
-live placement = if @piece is some(piece) and @aim is some(aim) {
+live placement = if @piece is some(piece) and @grip.aim is some(aim) {
   some(centered_on(aim, piece, @pose))
 } else {
   none
@@ -66,7 +63,7 @@ fn nearest_start(middle: F64, length: Int) -> Int {
 fn half(length: Int) -> F64 { F64(length) / 2.0 }
 
 pub fn choose(new_slot: Int) {
-  if new_slot != @slot { @pose = Pose {} }
+  if new_slot != @slot { @grip.pose = Pose {} }
   @chosen_slot = new_slot
 }
 
@@ -74,26 +71,23 @@ pub fn choose_next() {
   if @piece is not none { choose((@slot + 1) % play.game.hand.size) }
 }
 
-pub fn turn() { @pose = @pose.turned() }
-pub fn flip() { @pose = @pose.flipped() }
-pub fn aim_at(target: Aim, by_touch: Bool) { (@aim, @is_by_touch) = (target, by_touch) }
-pub fn withdraw() { @aim = none }
-
-pub fn begin_touch() { (@before_touch, @is_pinch) = ((@pose, @aim), false) }
-
-pub fn begin_pinch() {
-  (@pose, @aim) = @before_touch
-  @is_pinch = true
-}
+pub fn turn() { @grip.pose = @pose.turned() }
+pub fn flip() { @grip.pose = @pose.flipped() }
+pub fn aim_at(target: Aim, by_touch: Bool) { (@grip.aim, @is_by_touch) = (target, by_touch) }
+pub fn withdraw() { @grip.aim = none }
+pub fn put_back(earlier: Grip) { @grip = earlier }
 
 // Moves the piece one square, or brings it onto the middle of the map.
 pub fn nudge(heading: Heading) {
   posed = @piece?.posed(@pose) else return
   if @placement is some(current) {
     corner = current.top_left.moved(heading)
-    @aim = Aim { x: F64(corner.x) + half(posed.width()), y: F64(corner.y) + half(posed.height()) }
+    @grip.aim = Aim {
+      x: F64(corner.x) + half(posed.width()),
+      y: F64(corner.y) + half(posed.height()),
+    }
   } else {
-    @aim = Aim { x: half(columns), y: half(rows) }
+    @grip.aim = Aim { x: half(columns), y: half(rows) }
   }
 }
 
@@ -102,8 +96,7 @@ pub fn nudge(heading: Heading) {
 task hold_afresh {
   restart on play.game
 
-  (@pose, @aim) = (Pose {}, none)
-  @before_touch = (@pose, @aim)
+  @grip = Grip {}
 }
 
 // A piece that's refused stays where it's aimed, and the advice under the map says why.
