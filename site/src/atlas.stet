@@ -1,9 +1,8 @@
 // Choosing a hillside.
 import widgets/dialog { Dialog }
-import ./art/terrain { Terrain }
 import ./far_atlas { FarAtlas }
+import ./hillside_card { HillsideCard }
 import ./play
-import ./record { Record }
 import ./rules/hillsides { Hillside }
 import ./rules/near { Near }
 
@@ -21,22 +20,9 @@ pub view Atlas(on.close) {
     <p class="muted">"Each one keeps what you've built on it."</p>
     <div class="hillsides">
       for near in Near.all {
-        hillside = Hillside.near(near)
-        <button
-          class="plain hillside hillside-{near.name}"
-          aria-pressed={hillside == play.hillside}
-          on.click={choose(hillside)}
-        >
-          <Postcard near={near} best={play.best_on(hillside)}/>
-        </button>
+        <HillsideCard hillside={:near(near)} on.choose={choose(:near(near))}/>
       }
     </div>
     <FarAtlas on.choose={choose(value)}/>
   </Dialog>
-}
-
-view Postcard(near: Near, best: Int?) {
-  <Terrain ground={near.layout().highland.land.ground}/>
-  <strong>"{Int(near) + 1}. {near.title}"</strong>
-  <Record best={best} targets={near.targets()}/>
 }

@@ -6,18 +6,6 @@ form > * { margin: 0 }
 input { width: 7rem }
 
 .played { display: grid; grid-template-columns: repeat(auto-fill, minmax(11.5rem, 1fr)); gap: 0.4rem }
-.far-hillside {
-  display: grid;
-  grid-template-columns: 1fr;
-  gap: 0.15rem;
-  padding: 0.4rem 0;
-  border: 2px solid var(--rule);
-  border-radius: 12px;
-  background: #fff;
-  text-align: start;
-}
-.far-hillside:hover, .far-hillside[aria-pressed="true"] { border-color: var(--primary) }
-strong { padding-inline: 0.6rem }
 
 @media (max-width: 44rem) {
   .played { grid-template-columns: 1fr 1fr; font-size: 0.8rem }

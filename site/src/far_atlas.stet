@@ -1,7 +1,7 @@
 // Choosing a far hillside: by its number, from those that have been played, or by chance.
 import icons { Icon }
+import ./hillside_card { HillsideCard }
 import ./play
-import ./record { Record }
 import ./rules/far { first_far, last_far, read_far_number }
 import ./rules/hillsides { Hillside }
 
@@ -51,15 +51,7 @@ pub view FarAtlas(on.choose: Hillside) {
     }
     <div class="played">
       for number in @played {
-        hillside = Hillside.far(number)
-        <button
-          class="plain far-hillside hillside-far_{number}"
-          aria-pressed={hillside == play.hillside}
-          on.click={on.choose(hillside)}
-        >
-          <strong>{hillside.title()}</strong>
-          <Record best={play.best_on(hillside)} targets={hillside.targets()}/>
-        </button>
+        <HillsideCard hillside={:far(number)} on.choose={on.choose(:far(number))}/>
       }
     </div>
   </section>

@@ -77,7 +77,7 @@ test "the keyboard can unshuffle, and go on playing" {
 test "Unshuffle and its question fit a small phone" {
   tab = open_shuffled()
   tab.resize(320, 568)
-  expect not tab.overflows_horizontally(css("html, .unshuffle"))
+  expect not tab.overflows_horizontally(css("html, .offer"))
   tab.click("Unshuffle")
   question = tab.bounding_box(css("dialog"))
   expect question.x >= 0.0 and question.x + question.width <= 320.0

@@ -1,10 +1,3 @@
-.offer {
-  grid-template-columns: minmax(0, 1fr) auto;
-  align-items: center;
-  padding-block: 0.3rem;
-  font-size: 0.85rem;
-}
-
 /* The map is as large as it can be while the buttons still show. */
 .moves { display: grid; justify-items: center; gap: 0.6rem; margin-top: 0.5rem }
 .picture {

@@ -7,6 +7,7 @@ import ./art/residents { Residents }
 import ./art/stonework { PiecePicture, Sections }
 import ./art/terrain { Terrain }
 import ./focus
+import ./offer { Offer }
 import ./play
 import ./rules/highland { Highland }
 import ./rules/hillsides { Hillside }
@@ -21,12 +22,11 @@ pub view ShowAWay() {
   // Looking at a way never changes a game, a best score or a star. Only carrying on saves.
   claim never uses Storage except [play.try_carrying_on, play.start_over_and_carry_on]
 
-  <div class="panel offer">
-    <span class="muted">"How can it be won?"</span>
+  <Offer words="How can it be won?">
     <button aria-haspopup="dialog" on.click={@is_open = true}>
       <Icon name={icons.lightbulb}/>"Show a way"
     </button>
-  </div>
+  </Offer>
   if @is_open { <Walkthrough/> }
 }
 

@@ -1,4 +1,4 @@
-.unshuffle {
+.offer {
   grid-template-columns: minmax(0, 1fr) auto;
   align-items: center;
   padding-block: 0.3rem;
