@@ -1,4 +1,5 @@
-/* There's always room for two lines, so nothing moves as the advice changes. */
+/* The bar is at least two lines high, so most advice leaves it the same size. Longer advice grows
+   into the room that app.css keeps for it, and that's what keeps the map still. */
 .advice {
   display: grid;
   place-items: center;
@@ -7,10 +8,12 @@
   border-radius: 10px;
   background: #4a3226;
   color: #fff6e2;
-  font-size: 0.9rem;
   line-height: 1.25;
   text-align: center;
   text-wrap: balance;
+
+  /* Where the layout gives a capacity, the size times the number of letters stays within it. */
+  font-size: min(0.9rem, var(--advice-capacity, infinity * 1rem) / var(--letters));
 }
 .tone-good { background: var(--good) }
 .tone-bad { background: var(--bad) }

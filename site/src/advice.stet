@@ -37,6 +37,7 @@ pub view Advice() {
   <p
     class="advice tone-{@remark.tone.name}"
     role="status"
+    // A style sheet can't count letters, and advice.css sets a very long forecast smaller to fit.
     style.--letters={@remark.text.char_count()}
   >
     {@remark.text}

@@ -2,6 +2,7 @@ import widgets/dialog { ConfirmDialog }
 import widgets/tabs
 import widgets/tooltips { Tooltips }
 import ./advice { Advice }
+import ./art/geometry { picture_height, picture_width }
 import ./board { Board }
 import ./ending { Ending }
 import ./hand { Hand }
@@ -29,11 +30,16 @@ claim never uses Journal.start_over except [
 ]
 
 view Page() {
-  <div class="page light" on.keydown={keys.press(event)}>
+  <div
+    class="page light"
+    // The style sheets use this to find how wide a map can be for a given height.
+    style.--map-ratio="{picture_width} / {picture_height}"
+    on.keydown={keys.press(event)}
+  >
     <Masthead/>
     <main>
       <div class="land">
-        <Lenses/>
+        <div class="lens-row"><Lenses/></div>
         <tabs.Panel id="lenses" class="lens-panel"><Board/></tabs.Panel>
         <Advice/>
       </div>

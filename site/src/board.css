@@ -7,7 +7,7 @@
 
 /* A finger on the map aims, so there always has to be some other part of the page to scroll by. */
 @media (any-pointer: coarse) {
-  .board { max-width: calc((100svh - 3rem) * 840 / 632); margin-inline: auto }
+  .board { max-width: calc((100svh - 3rem) * var(--map-ratio)); margin-inline: auto }
 }
 
 /* The land's own colors fade under a lens, so that the tint reads clearly. */

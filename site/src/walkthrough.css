@@ -2,7 +2,7 @@
 .moves { display: grid; justify-items: center; gap: 0.6rem; margin-top: 0.5rem }
 .picture {
   position: relative;
-  width: min(100%, (100dvh - 19.5rem) * 840 / 632);
+  width: min(100%, (100dvh - 19.5rem) * var(--map-ratio));
   min-width: min(100%, 18rem);
   overflow: hidden;
   border-radius: 12px;
@@ -36,5 +36,5 @@
 /* A phone that's held sideways has the buttons beside the map. */
 @media (max-height: 30rem) and (min-width: 34rem) {
   .moves { grid-template-columns: minmax(0, 1fr) 15rem; align-items: center }
-  .picture { width: min(100%, (100dvh - 9rem) * 840 / 632); min-width: 0 }
+  .picture { width: min(100%, (100dvh - 9rem) * var(--map-ratio)); min-width: 0 }
 }
