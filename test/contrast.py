@@ -3,15 +3,9 @@
 
 A page test can't force colors, so this looks at the built site's pixels.
 """
-import os
-import pathlib
-import signal
 import sys
 
-HERE = pathlib.Path(__file__).parent
-sys.dont_write_bytecode = True
-sys.path.insert(0, str(HERE / "motion"))
-from browser import find_chromium, open_site
+from shared.browser import open_site
 
 LEAST_CONTRAST = 4.5  # This is what WCAG asks of text.
 
@@ -35,50 +29,40 @@ def faults_on_a_tour(tab):
     yield from faults_in(tab, "Stone wall")
     for opener, name in [
         (".chooser", "1. First Fold"),
-        (".masthead button:last-child", "How to play"),
-        (".offer button", "Next"),
+        ("How to play", "How to play"),
+        ("Show a way", "Next"),
     ]:
         tab.click(opener)
         yield from faults_in(tab, name)
-        tab.click("dialog header button")
+        tab.click("Close")
 
     tab.click(".chooser")
-    tab.run("document.querySelector('.far input').focus()")
+    tab.run("first('.far input').focus()")
     tab.call("Input.insertText", text="117")
-    tab.click(".far .primary")
-    tab.click(".tools button:last-child")
+    tab.click("Go")
+    tab.click("Discard")
     tab.click(".chooser")
     yield from faults_in(tab, "Far Hillside 117")
 
-    tab.click("dialog header button")
+    tab.click("Close")
     tab.click("[role=tab]:last-child")
-    while tab.run("!!document.querySelector('.hand')"):
-        tab.click(".tools button:last-child")
+    while tab.run("!!first('.hand')"):
+        tab.click("Discard")
     yield from faults_in(tab, "Play again")
-    tab.click(".again button")
+    tab.click("Play again")
     yield from faults_in(tab, "Take it down")
 
 
 def main():
-    chromium = find_chromium()
-    if not chromium:
-        return pathlib.Path(os.environ["SKIP_FILE"]).write_text("There's no Chromium.")
-
-    signal.signal(signal.SIGALRM, lambda *_: sys.exit("The page stopped answering."))
-    signal.alarm(300)
     faults = []
     for scheme in ["light", "dark"]:
-        with open_site(chromium, os.environ["SITE"]) as tab:
-            media = {
+        with open_site("contrast/reader.js", seconds=150) as tab:
+            tab.emulate_media({
                 "forced-colors": "active",
                 "prefers-color-scheme": scheme,
                 "prefers-reduced-motion": "reduce",
-            }
-            features = [{"name": name, "value": value} for name, value in media.items()]
-            tab.call("Emulation.setEmulatedMedia", features=features)
+            })
             tab.resize(1280, 1200)
-            tab.run((HERE / "contrast" / "reader.js").read_text() + "null")
-            tab.until("document.querySelector('#map')")
             faults += [f"In a {scheme} scheme, {fault}." for fault in faults_on_a_tour(tab)]
 
     if faults:

@@ -3,16 +3,10 @@
 
 A page test skips to the end of each animation, so this watches the built site's frames instead.
 """
-import os
-import pathlib
 import random
-import signal
 import sys
 
-HELPERS = pathlib.Path(__file__).parent / "motion"
-sys.dont_write_bytecode = True
-sys.path.insert(0, str(HELPERS))
-from browser import find_chromium, open_site
+from shared.browser import open_site
 
 # These are the three-star plans of site/src/rules/near.stet, and their totals.
 PLANS = {
@@ -53,18 +47,17 @@ class Player:
     def use(self, slot, word):
         self.act(f"use({slot}, '{word}')")
 
-    def press(self, label):
-        self.act(f"click('button', '{label}')")
+    def click(self, target):
+        self.act(f"click('{target}')")
 
     def open_afresh(self, hillside):
-        self.act("click('.chooser')")
-        self.act(f"click('.hillside-{hillside}')")
-        if self.tab.run("all('button:enabled').some((it) => it.textContent == 'Start over')"):
-            self.press("Start over")
-            self.press("Take it down")
+        self.act(f"chooseHillside('{hillside}')")
+        if not self.tab.run("button('Start over').disabled"):
+            self.click("Start over")
+            self.click("Take it down")
 
     def total(self):
-        return self.tab.run("parseInt(all('.total')[0].textContent)")
+        return self.tab.run("parseInt(textOf('.total'))")
 
     def hand_size(self):
         return self.tab.run("all('.slot').length")
@@ -110,7 +103,7 @@ def fox_country_is_played_and_undone(player):
     assert player.total() == 220
 
     for _ in moves_of("fox_country"):
-        player.press("Undo")
+        player.click("Undo")
     assert player.squares_grazed() == [(1, 2)] * 6 + [(7, 3)] * 7
 
 
@@ -118,12 +111,12 @@ def fox_country_is_carried_on(player):
     """Many walls go up at once, and then come down, round herds that have to move."""
     player.open_afresh("fox_country")
     for count, asks in [(11, False), (3, True)]:
-        player.press("Show a way")
+        player.click("Show a way")
         for _ in range(count):
-            player.press("Next")
-        player.press("Carry on from here")
+            player.click("Next")
+        player.click("Carry on from here")
         if asks:
-            player.press("Take it down")
+            player.click("Take it down")
         assert player.tab.run("all('.slot, .pile li').length") == 12 - count
 
 
@@ -140,9 +133,9 @@ def every_hillside_is_played_with_slips(player):
                 before = player.save()
                 player.use(chance.randrange(player.hand_size()), f"{x},{y},{chance.randrange(4)}")
                 if player.save() == before:
-                    player.press("Discard")  # It was refused, and is still held as it was turned.
+                    player.click("Discard")  # It was refused, and is still held as it was turned.
                 saves.append((player.save(), player.total()))
-                player.press("Undo")
+                player.click("Undo")
             player.use(*move)
 
         assert player.total() == total
@@ -156,16 +149,8 @@ def every_hillside_is_played_with_slips(player):
 
 
 def main():
-    chromium = find_chromium()
-    if not chromium:
-        return pathlib.Path(os.environ["SKIP_FILE"]).write_text("There's no Chromium.")
-
-    signal.signal(signal.SIGALRM, lambda *_: sys.exit("The page never came to rest."))
-    signal.alarm(600)
-    with open_site(chromium, os.environ["SITE"]) as tab:
-        motion_on = {"name": "prefers-reduced-motion", "value": "no-preference"}
-        tab.call("Emulation.setEmulatedMedia", features=[motion_on])
-        tab.run((HELPERS / "watcher.js").read_text() + "null")
+    with open_site("motion/watcher.js", seconds=600) as tab:
+        tab.emulate_media({"prefers-reduced-motion": "no-preference"})
         player = Player(tab)
         for case in [
             the_watcher_knows_a_crag,

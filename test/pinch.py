@@ -3,14 +3,7 @@
 
 A page test can't see the zoom, which it also ends when the fingers lift.
 """
-import os
-import pathlib
-import signal
-import sys
-
-sys.dont_write_bytecode = True
-sys.path.insert(0, str(pathlib.Path(__file__).parent / "motion"))
-from browser import find_chromium, open_site
+from shared.browser import open_site
 
 
 def touch(tab, change, *fingers):
@@ -23,7 +16,7 @@ def on_screen(tab, column, row):
     """Where a place on the map is seen, however the page is zoomed."""
     return tab.run(f"""{{
       const place = new DOMPoint(24 + 72 * {column}, 104 + 72 * {row});
-      const {{ x, y }} = place.matrixTransform(document.querySelector("#map").getScreenCTM());
+      const {{ x, y }} = place.matrixTransform(first("#map").getScreenCTM());
       [x - visualViewport.offsetLeft, y - visualViewport.offsetTop];
     }}""")
 
@@ -35,28 +28,20 @@ def aim(tab, column, row):
 
 
 def held(tab):
-    sections = "[...document.querySelectorAll('.held .section')]"
-    return tab.run(f"{sections}.map((it) => it.getAttribute('transform'))")
+    return tab.run("all('.held .section').map((it) => it.getAttribute('transform'))")
 
 
 def open_menu(tab):
     """A phone sends this for a finger that lingers, and Windows for a tap with two."""
     event = "new PointerEvent('contextmenu', { pointerType: 'touch', bubbles: true })"
-    tab.run(f"document.querySelector('#map').dispatchEvent({event})")
+    tab.run(f"first('#map').dispatchEvent({event})")
     tab.draw()
 
 
 def main():
-    chromium = find_chromium()
-    if not chromium:
-        return pathlib.Path(os.environ["SKIP_FILE"]).write_text("There's no Chromium.")
-
-    signal.signal(signal.SIGALRM, lambda *_: sys.exit("The page stopped answering."))
-    signal.alarm(120)
-    with open_site(chromium, os.environ["SITE"]) as tab:
+    with open_site(seconds=120) as tab:
         tab.call("Emulation.setTouchEmulationEnabled", enabled=True, maxTouchPoints=5)
         tab.resize(390, 800, mobile=True)
-        tab.until("document.querySelector('#map')")
         lower_down, upper_left = aim(tab, 6, 4.5), aim(tab, 2, 1.5)
         assert len(upper_left) == 3 and upper_left != lower_down
 
@@ -72,7 +57,7 @@ def main():
         touch(tab, "End")
         open_menu(tab)
         assert tab.run("visualViewport.scale") > 1.2
-        assert held(tab) == upper_left and tab.run("localStorage.getItem('walls-with-small-doors')") is None
+        assert held(tab) == upper_left and tab.run("localStorage.getItem(saveKey)") is None
 
         assert aim(tab, 6, 4.5) == lower_down
         open_menu(tab)

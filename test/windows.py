@@ -4,15 +4,9 @@ map stays still whatever the line says.
 
 No short game gives the longest line, so this writes it into the built site, as a page test can't.
 """
-import os
-import pathlib
-import signal
 import sys
 
-HERE = pathlib.Path(__file__).parent
-sys.dont_write_bytecode = True
-sys.path.insert(0, str(HERE / "motion"))
-from browser import find_chromium, open_site
+from shared.browser import open_site
 
 # These include both sides of each size at which the layout changes.
 WIDTHS = [800, 853, 896, 897, 960, 1024, 1087, 1088, 1200, 1280, 1920]
@@ -24,7 +18,7 @@ HILLSIDES = {"first_fold": 5, "vicuna_pass": 9, "dry_season": 16, "whole_mountai
 
 def longest_line(tab):
     """Every sentence that site/src/advice.stet could say of one piece, before or after settling."""
-    count = lambda selector: tab.run(f"document.querySelectorAll({selector!r}).length")
+    count = lambda selector: tab.run(f"all({selector!r}).length")
     names = ["Red", "Blue", "Purple", "Orange"][:count("#map .herd")]
     called_in = names if count("#map .herd.settled") else []
     return " ".join([
@@ -44,26 +38,18 @@ def faults_in_each_window(tab):
 
 
 def carry_on(tab, move):
-    tab.click(".offer button")
+    tab.click("Show a way")
     for _ in range(move):
-        tab.click(".stepper .primary")
-    tab.click(".carry-on")
-    tab.until("!document.querySelector('dialog, .leaving, .arriving')")
+        tab.click("Next")
+    tab.click("Carry on from here")
+    tab.until("!first('dialog, .leaving, .arriving')")
 
 
 def main():
-    chromium = find_chromium()
-    if not chromium:
-        return pathlib.Path(os.environ["SKIP_FILE"]).write_text("There's no Chromium.")
-
-    signal.signal(signal.SIGALRM, lambda *_: sys.exit("The page stopped answering."))
-    signal.alarm(300)
     faults = []
-    with open_site(chromium, os.environ["SITE"]) as tab:
-        tab.run((HERE / "windows" / "measurer.js").read_text() + "null")
+    with open_site("windows/measurer.js", seconds=300) as tab:
         for hillside, move in HILLSIDES.items():
-            tab.click(".chooser")
-            tab.click(f".hillside-{hillside}")
+            tab.run(f"chooseHillside('{hillside}')")
             faults += [f"On {hillside} {fault}." for fault in faults_in_each_window(tab)]
             carry_on(tab, move)
             faults += [f"Late on {hillside} {fault}." for fault in faults_in_each_window(tab)]

@@ -1,7 +1,7 @@
 // Runs in the page. It finds the page's words in a picture of it, and measures how they stand out.
 
 // Only a dialog can be read while it's open, since it dims the rest.
-const front = () => [...document.querySelectorAll("dialog[open]")].at(-1) ?? document.body;
+const front = () => all("dialog[open]").at(-1) ?? document.body;
 
 function luminance([red, green, blue]) {
   const linear = (byte) => (byte <= 10 ? byte / 3294.6 : ((byte / 255 + 0.055) / 1.055) ** 2.4);
@@ -48,7 +48,7 @@ function looks(element) {
 
 // The chosen controls that have the same fill and frame as one that isn't.
 function unmarkedChoices() {
-  const all = (state) => [...front().querySelectorAll(`[aria-pressed=${state}], [aria-selected=${state}]`)];
-  const unchosen = new Set(all(false).map(looks));
-  return all(true).filter((chosen) => unchosen.has(looks(chosen))).map((chosen) => chosen.textContent);
+  const choices = (state) => all(`[aria-pressed=${state}], [aria-selected=${state}]`, front());
+  const unchosen = new Set(choices(false).map(looks));
+  return choices(true).filter((chosen) => unchosen.has(looks(chosen))).map((chosen) => chosen.textContent);
 }

@@ -1,9 +1,6 @@
 // Runs in the page. It plays as a person would, and looks at every alpaca on every frame. All that
 // it knows of crags and barriers is what's drawn.
 
-const all = (selector, within = document) => [...within.querySelectorAll(selector)];
-const nextFrame = () => new Promise(requestAnimationFrame);
-
 // Where a drawing's origin is, in squares from the map's top left corner.
 function placeOf(element) {
   const { e, f } = element.ownerSVGElement.getScreenCTM().inverse().multiply(element.getScreenCTM());
@@ -77,32 +74,19 @@ async function rest() {
   return seen;
 }
 
-async function click(selector, label = "") {
-  while (!all(selector).some((element) => element.textContent.includes(label))) await nextFrame();
-  all(selector).find((element) => element.textContent.includes(label)).click();
-}
-
-function press(key, times = 1) {
-  for (let i = 0; i < times; i++) {
-    all("#map")[0].dispatchEvent(new KeyboardEvent("keydown", { key, bubbles: true }));
-  }
-}
-
 async function use(slot, word) {
   await click(`.slot:nth-child(${slot + 1})`);
-  if (word == "-") return click("button", "Discard");
+  if (word == "-") return click("Discard");
 
   const [x, y, turns, flip] = word.split(",");
-  if (flip) press("f");
-  press("r", turns);
-  press("ArrowLeft", 12);
-  press("ArrowUp", 7);
-  press("ArrowRight", x);
-  press("ArrowDown", y);
-  press("Enter");
+  if (flip) await press("f");
+  await press("r", turns);
+  await press("ArrowLeft", 12);
+  await press("ArrowUp", 7);
+  await press("ArrowRight", x);
+  await press("ArrowDown", y);
+  await press("Enter");
 }
-
-const saveKey = "walls-with-small-doors";
 
 // This is how the page finds out what another tab has saved.
 async function hearOf(save) {

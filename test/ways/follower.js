@@ -1,39 +1,12 @@
 // Runs in the page. It plays as a person would, knowing only what "Show a way" draws.
 
-const all = (selector) => [...document.querySelectorAll(selector)];
-const textOf = (selector) => all(selector)[0]?.textContent;
-const button = (label) => all("button").findLast((element) => element.textContent == label);
-
-// Lets the page redraw.
-function settle() {
-  const { port1, port2 } = new MessageChannel();
-  return new Promise((resolve) => ((port1.onmessage = resolve), port2.postMessage(null)));
-}
-
-async function click(element) {
-  element.click();
-  await settle();
-}
-
-async function press(key, times = 1) {
-  for (let i = 0; i < times; i++) {
-    all("#map")[0].dispatchEvent(new KeyboardEvent("keydown", { key, bubbles: true }));
-  }
-  await settle();
-}
-
 // Returns the milliseconds from pressing Go until the hillside has been drawn.
 async function openFar(number) {
-  await click(all(".chooser")[0]);
-  const field = all(".far input")[0];
+  await click(".chooser");
+  const field = first(".far input");
   field.value = number;
   field.dispatchEvent(new Event("input", { bubbles: true }));
   return timed("Go");
-}
-
-async function openNear(name) {
-  await click(all(".chooser")[0]);
-  await click(all(`.hillside-${name}`)[0]);
 }
 
 // Each section's barrier and middle, in half squares from the map's top left corner.
@@ -49,15 +22,15 @@ const isSame = (a, b) => `${a.toSorted()}` == `${b.toSorted()}`;
 const picture = (holder) => holder.querySelector(".piece-picture").innerHTML;
 
 async function readWay() {
-  await click(button("Show a way"));
+  await click("Show a way");
   const moves = [];
   while (!button("Next").disabled) {
-    await click(button("Next"));
+    await click("Next");
     const points = textOf(".tally").split(": ")[1];
-    moves.push({ piece: picture(all(".used")[0]), marked: sectionsIn(".marked"), points });
+    moves.push({ piece: picture(first(".used")), marked: sectionsIn(".marked"), points });
   }
 
-  await click(button("Close"));
+  await click("Close");
   return moves;
 }
 
@@ -79,8 +52,10 @@ async function layOn(marked) {
 // Makes the moves that the way shows, and returns the hillside's title and the stars that it ends on.
 async function followWay() {
   for (const { piece, marked, points } of await readWay()) {
-    await click(all(".slot").find((slot) => picture(slot) == piece));
-    await (marked.length ? layOn(marked) : click(button("Discard")));
+    const slot = all(".slot").findIndex((it) => picture(it) == piece);
+    if (slot < 0) throw new Error("the way's piece isn't in the hand");
+    await click(`.slot:nth-child(${slot + 1})`);
+    await (marked.length ? layOn(marked) : click("Discard"));
     if (textOf(".total") != points) throw new Error(`it's ${textOf(".total")}, and not ${points}`);
   }
 
@@ -90,8 +65,8 @@ async function followWay() {
 // Returns the milliseconds from pressing this until the game has been drawn.
 async function timed(label) {
   const start = performance.now();
-  await click(button(label));
-  await new Promise(requestAnimationFrame);
+  await click(label);
+  await nextFrame();
   await settle();
   return performance.now() - start;
 }
@@ -100,13 +75,13 @@ async function timed(label) {
 // one. That has to give the game that was made by hand, without asking. Returns how long it took.
 async function carryOnLate() {
   const game = () => [textOf(".sidebar"), sectionsIn(".built")].join();
-  await click(button("Undo"));
+  await click("Undo");
   const byHand = game();
-  for (let i = 0; i < 2; i++) await click(button("Undo"));
+  for (let i = 0; i < 2; i++) await click("Undo");
 
-  await click(button("Show a way"));
-  while (!button("Next").disabled) await click(button("Next"));
-  await click(button("Back"));
+  await click("Show a way");
+  while (!button("Next").disabled) await click("Next");
+  await click("Back");
   const time = await timed("Carry on from here");
 
   if (game() != byHand) throw new Error("carrying on gave a different game");

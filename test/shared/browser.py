@@ -4,15 +4,31 @@ import functools
 import http.server
 import json
 import os
+import pathlib
 import shutil
+import signal
 import subprocess
+import sys
 import tempfile
 import threading
 
+TESTS = pathlib.Path(__file__).parent.parent
 
-def find_chromium():
+
+def chromium_or_skip():
     names = [os.environ.get("CHROME"), os.environ.get("CHROME_PATH"), "chromium", "google-chrome"]
-    return next(filter(None, (shutil.which(name) for name in names if name)), None)
+    for name in filter(None, names):
+        if path := shutil.which(name):
+            return path
+
+    pathlib.Path(os.environ["SKIP_FILE"]).write_text("There's no Chromium.")
+    sys.exit()
+
+
+def give_up_after(seconds):
+    """Nothing that waits for the page has a limit of its own. Each call replaces the last."""
+    signal.signal(signal.SIGALRM, lambda *_: sys.exit("The page never got to what was waited for."))
+    signal.alarm(seconds)
 
 
 class QuietHandler(http.server.SimpleHTTPRequestHandler):
@@ -65,16 +81,22 @@ class Tab:
         while not self.run(f"!!({condition})"):
             self.draw()
 
-    def click(self, selector):
-        element = f"document.querySelector({selector!r})"
-        self.until(element)
-        self.run(f"{element}.click()")
+    def click(self, target):
+        """The target is as for `click` in page.js."""
+        self.run(f"click({target!r})")
         self.draw()
+
+    def emulate_media(self, features):
+        named = [{"name": name, "value": value} for name, value in features.items()]
+        self.call("Emulation.setEmulatedMedia", features=named)
 
 
 @contextlib.contextmanager
-def open_site(chromium, folder):
-    handler = functools.partial(QuietHandler, directory=folder)
+def open_site(*helpers, seconds):
+    """A first visit to the site in SITE, with page.js and then these files of test/ run in it."""
+    chromium = chromium_or_skip()
+    give_up_after(seconds)
+    handler = functools.partial(QuietHandler, directory=os.environ["SITE"])
     server = http.server.ThreadingHTTPServer(("127.0.0.1", 0), handler)
     threading.Thread(target=server.serve_forever, daemon=True).start()
 
@@ -94,6 +116,9 @@ def open_site(chromium, folder):
             tab.call("Page.enable")
             tab.call("Page.navigate", url=f"http://127.0.0.1:{server.server_port}/")
             tab.wait_for(lambda message: message.get("method") == "Page.loadEventFired")
+            tab.until("document.querySelector('#map')")
+            for helper in ["shared/page.js", *helpers]:
+                tab.run((TESTS / helper).read_text() + "null")
             yield tab
         finally:
             process.terminate()
