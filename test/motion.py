@@ -3,32 +3,35 @@
 
 A page test skips to the end of each animation, so this watches the built site's frames instead.
 """
+import pathlib
 import random
+import re
 import sys
 
 from shared.browser import open_site
 
-# These are the three-star plans of site/src/rules/near.stet, and their totals.
-PLANS = {
-    "first_fold": ("4,2,0 4,4,2,f 4,2,1,f 5,3,2,f - -", 114),
-    "vicuna_pass": ("- 4,2,3,f 6,4,1,f 8,4,3 - - 5,2,1 5,4,2,f 6,2,1,f -", 149),
-    "viscacha_rocks": ("""
-        7,3,0 6,0,2,f 6,1,3,f 6,6,2,f 9,0,1 6,5,1,f 5,5,3 3,1,0,f 5,6,1 2,1,1 4,1,1,f 6,3,0,f
-        2,2,2,f""", 240),
-    "fox_country": ("""
-        7,2,1 2,3,2 7,3,1 6,1,0,f 2,2,0 8,1,2,f 1,2,1,f - 1,2,3,f 4,2,3,f 7,3,3,f 6,2,3,f""", 220),
-    "dry_season": ("""
-        1,1,3,f 8,4,2 2,2,2,f 4,6,2 3,4,0 3,1,2,f - 6,4,3,f 7,3,0 7,2,0,f 3,4,1 7,3,0 10,2,1
-        1,1,0 7,4,1,f 3,5,3,f 7,3,3,f""", 241),
-    "whole_mountain": ("""
-        9,0,0 8,0,1,f 1,5,3 8,2,2 1,0,0,f 2,5,0 8,5,2,f 1,2,2,f 10,4,1,f 1,7,2,f 8,3,2 3,0,1,f
-        7,4,2,f 8,5,0,f 11,5,1,f 8,6,0 8,1,1,f - 3,5,1 3,1,0,f""", 314),
+NEAR_SOURCE = pathlib.Path(__file__).parent.parent / "site/src/rules/near.stet"
+
+# What each near hillside's plan scores, which shows that it was played right.
+TOTALS = {
+    "first_fold": 114,
+    "vicuna_pass": 149,
+    "viscacha_rocks": 240,
+    "fox_country": 220,
+    "dry_season": 241,
+    "whole_mountain": 314,
 }
+
+
+def plan_of(hillside):
+    """The words of its row in near.stet's table of three-star plans."""
+    table = NEAR_SOURCE.read_text(encoding="utf-8").split("table plan(")[1]
+    return re.search(rf':{hillside} +=> "(.*)"', table)[1].split()
 
 
 def moves_of(hillside):
     """Each word of the plan, with the place in the hand that its piece has by then."""
-    words = PLANS[hillside][0].split()
+    words = plan_of(hillside)
     hand, pile = [0, 1, 2], list(range(3, len(words)))
     for piece, word in enumerate(words):
         slot = hand.index(piece)
@@ -125,7 +128,7 @@ def every_hillside_is_played_with_slips(player):
     chance = random.Random(1)
     player.tab.call("Animation.setPlaybackRate", playbackRate=8)
     saves = []
-    for hillside, (_, total) in PLANS.items():
+    for hillside, total in TOTALS.items():
         player.open_afresh(hillside)
         for move in moves_of(hillside):
             if player.tab.run("all('#map .settled').length"):

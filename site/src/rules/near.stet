@@ -57,6 +57,7 @@ table recipes(hillside: Near) -> Str {
 }
 
 // Each word says where a piece goes, as "x,y,turns" with ",f" for a flip, or is "-" to discard it.
+// test/motion.py reads these rows from this file.
 table plan(hillside: Near) -> Str {
   :first_fold     => "4,2,0 4,4,2,f 4,2,1,f 5,3,2,f - -"
   :vicuna_pass    => "- 4,2,3,f 6,4,1,f 8,4,3 - - 5,2,1 5,4,2,f 6,2,1,f -"
